@@ -1,0 +1,57 @@
+// The people who come to one stop in the course of a day, and the queue that they form.
+import ./route { Stop }
+
+// Times are in seconds since the day began.
+pub data Passenger { arrives_at: Int, origin: Stop, destination: Stop } where origin != destination
+
+// The list of passengers never changes. Those before `boarded` have left on a bus, those from
+// `arrived` on are still to come, and the ones between are the queue.
+pub type Platform {
+  pub readonly passengers: List<Passenger>,
+  pub readonly boarded: Size = 0,
+  pub readonly arrived: Size = 0,
+}
+  claim @boarded <= @arrived <= @passengers.size
+  claim every later in 0..@passengers.size {
+    every earlier in 0..later {
+      @passengers[earlier].arrives_at <= @passengers[later].arrives_at
+    }
+  }
+
+pub fn Platform.new(stop: Stop, everyone: [Passenger]) -> Platform {
+  claim is_permutation(result.passengers, everyone.filter(passenger => passenger.origin == stop))
+  claim result.boarded == 0 and result.arrived == 0
+
+  locals = everyone.filter(passenger => passenger.origin == stop)
+  Platform { passengers: locals.sorted_by(passenger => passenger.arrives_at) }
+}
+
+pub fn Platform.queue(self) -> [Passenger] { @passengers[@boarded..@arrived] }
+
+pub fn Platform.queue_size(self) -> Size { @arrived - @boarded }
+
+// Adds everyone whose time has come to the queue.
+pub fn Platform.admit(edit self, now: Int) {
+  claim @passengers == old @passengers and @boarded == old @boarded and @arrived >= old @arrived
+  claim every i in (old @arrived)..@passengers.size {
+    (i < @arrived) == (@passengers[i].arrives_at <= now)
+  }
+
+  while @arrived < @passengers.size and @passengers[@arrived].arrives_at <= now { @arrived += 1 }
+}
+
+// Takes the person at the head of the queue. It's the only way to leave a platform.
+pub fn Platform.call_next(edit self) -> Passenger? {
+  claim @passengers == old @passengers and @arrived == old @arrived
+  claim result == (old self).queue().first()
+  claim @boarded == old @boarded + (if result is none { 0 } else { 1 })
+
+  // Nobody is left standing while someone who came later gets on.
+  claim if result is some(next) {
+    every other in @queue() { next.arrives_at <= other.arrives_at }
+  }
+
+  if @boarded == @arrived { return none }
+  @boarded += 1
+  @passengers[@boarded - 1]
+}
