@@ -2,16 +2,18 @@
 import ./route { Stop }
 
 // Times are in seconds since the day began.
-pub data Passenger { arrives_at: Int, origin: Stop, destination: Stop } where origin != destination
+pub data Passenger { arrives_at: Size, origin: Stop, destination: Stop } where origin != destination
 
 // The list of passengers never changes. Those before `boarded` have left on a bus, those from
 // `arrived` on are still to come, and the ones between are the queue.
 pub type Platform {
+  pub readonly stop: Stop,
   pub readonly passengers: List<Passenger>,
   pub readonly boarded: Size = 0,
   pub readonly arrived: Size = 0,
 }
   claim @boarded <= @arrived <= @passengers.size
+  claim every passenger in @passengers { passenger.origin == @stop }
   claim every later in 0..@passengers.size {
     every earlier in 0..later {
       @passengers[earlier].arrives_at <= @passengers[later].arrives_at
@@ -20,10 +22,10 @@ pub type Platform {
 
 pub fn Platform.new(stop: Stop, everyone: [Passenger]) -> Platform {
   claim is_permutation(result.passengers, everyone.filter(passenger => passenger.origin == stop))
-  claim result.boarded == 0 and result.arrived == 0
+  claim result.stop == stop and result.boarded == 0 and result.arrived == 0
 
   locals = everyone.filter(passenger => passenger.origin == stop)
-  Platform { passengers: locals.sorted_by(passenger => passenger.arrives_at) }
+  Platform { stop, passengers: locals.sorted_by(passenger => passenger.arrives_at) }
 }
 
 pub fn Platform.queue(self) -> [Passenger] { @passengers[@boarded..@arrived] }
@@ -31,7 +33,7 @@ pub fn Platform.queue(self) -> [Passenger] { @passengers[@boarded..@arrived] }
 pub fn Platform.queue_size(self) -> Size { @arrived - @boarded }
 
 // Adds everyone whose time has come to the queue.
-pub fn Platform.admit(edit self, now: Int) {
+pub fn Platform.admit(edit self, now: Size) {
   claim @passengers == old @passengers and @boarded == old @boarded and @arrived >= old @arrived
   claim every i in (old @arrived)..@passengers.size {
     (i < @arrived) == (@passengers[i].arrives_at <= now)

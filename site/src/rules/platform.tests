@@ -1,4 +1,4 @@
-fn from_park(arrives_at: Int, destination: Stop) -> Passenger {
+fn from_park(arrives_at: Size, destination: Stop) -> Passenger {
   Passenger { arrives_at, origin: :park, destination }
 }
 

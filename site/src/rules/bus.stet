@@ -1,0 +1,104 @@
+// One bus and the people on it.
+import ./platform { Passenger, Platform }
+import ./route { loop_length }
+
+pub const capacity = 30
+
+const seconds_to_board = 9
+const seconds_to_get_off = 2
+
+// `boarded_position` is where the bus was when they got on.
+pub type Rider {
+  pub readonly passenger: Passenger,
+  pub readonly boarded_at: Size,
+  pub readonly boarded_position: Size,
+  pub readonly seconds_held: Size = 0,
+}
+  claim @boarded_position % loop_length == @passenger.origin.offset
+
+// Time spent held aboard counts as waiting, just as time in the queue does.
+pub fn Rider.seconds_waited(self) -> Int { @boarded_at - @passenger.arrives_at + @seconds_held }
+
+pub fn Rider.gets_off_at(self, position: Size) -> Bool {
+  position % loop_length == @passenger.destination.offset
+}
+
+// The position at which the bus first comes to this rider's stop.
+spec fn Rider.exit_position(self) -> Int {
+  @boarded_position + @passenger.origin.distance_to(@passenger.destination)
+}
+
+// A finished journey. It ends at the rider's own stop, the first time that the bus comes to it.
+pub type Trip { pub readonly rider: Rider, pub readonly left_position: Size }
+  claim @left_position % loop_length == @rider.passenger.destination.offset
+  claim 0 < @left_position - @rider.boarded_position < loop_length
+
+pub type Bus {
+  pub readonly position: Size,
+  pub readonly riders: List<Rider> = [],
+  pub readonly trips: List<Trip> = [],
+  // How much longer someone will be in the doorway.
+  pub readonly door_seconds: Size = 0,
+}
+  claim @riders.size <= capacity
+  // Nobody is carried past their stop.
+  claim every rider in @riders { rider.boarded_position <= @position <= rider.exit_position() }
+
+pub fn Bus.new(position: Size) -> Bus { Bus { position } }
+
+// Runs one second at the door, which one person uses at a time. People get off before others get
+// on.
+pub fn Bus.let_off(edit self) {
+  claim @position == old @position
+  claim @riders.size + @trips.size == old @riders.size + old @trips.size
+
+  if @door_seconds > 0 { @door_seconds -= 1 }
+  if @door_seconds > 0 { return }
+  position = @position
+  seat = @riders.find_where(rider => rider.gets_off_at(position)) else return
+  @trips.push(Trip { rider: @riders.remove(seat), left_position: position })
+  @door_seconds = seconds_to_get_off
+}
+
+// Takes on the head of the queue, if the door is free and there's room.
+pub fn Bus.take_on(edit self, edit platform: Platform, now: Size) {
+  proved require @position % loop_length == platform.stop.offset
+  spec can_board = old @door_seconds == 0 and old @riders.size < capacity
+  claim if can_board and (old platform).queue().first() is some(passenger) {
+    @riders == old @riders + [Rider { passenger, boarded_at: now, boarded_position: @position }]
+      and platform.boarded == (old platform).boarded + 1
+  } else {
+    identical(self, old self) and identical(platform, old platform)
+  }
+
+  if @door_seconds > 0 or @riders.size == capacity { return }
+  passenger = platform.call_next() else return
+  @riders.push(Rider { passenger, boarded_at: now, boarded_position: @position })
+  @door_seconds = seconds_to_board
+}
+
+pub fn Bus.can_leave(self) -> Bool {
+  @door_seconds == 0 and not @riders.any(rider => rider.gets_off_at(@position))
+}
+
+pub fn Bus.drive(edit self) {
+  proved require @can_leave()
+
+  @position += 1
+}
+
+// The riders who are going further, and so lose time if the bus is held here.
+pub fn Bus.staying_count(self) -> Size { @riders.count(rider => not rider.gets_off_at(@position)) }
+
+pub fn Bus.count_held_second(edit self) {
+  claim @position == old @position and @trips == old @trips and @riders.size == old @riders.size
+  claim every seat, before in old @riders {
+    @riders[seat].seconds_waited()
+      == before.seconds_waited() + (if before.gets_off_at(@position) { 0 } else { 1 })
+  }
+
+  position = @position
+  for edit rider in @riders {
+    if not rider.gets_off_at(position) { rider.seconds_held += 1 }
+  }
+}
