@@ -17,7 +17,9 @@ pub type Rider {
   claim @boarded_position % loop_length == @passenger.origin.offset
 
 // Time spent held aboard counts as waiting, just as time in the queue does.
-pub fn Rider.seconds_waited(self) -> Int { @boarded_at - @passenger.arrives_at + @seconds_held }
+pub fn Rider.seconds_waited(self) -> Int { @seconds_queued() + @seconds_held }
+
+pub fn Rider.seconds_queued(self) -> Int { Int(@boarded_at) - @passenger.arrives_at }
 
 pub fn Rider.gets_off_at(self, position: Size) -> Bool {
   position % loop_length == @passenger.destination.offset
@@ -39,7 +41,10 @@ pub type Bus {
   pub readonly trips: List<Trip> = [],
   // How much longer someone will be in the doorway.
   pub readonly door_seconds: Size = 0,
+  pub readonly seconds_held: Int = 0,
 }
+  claim @seconds_held
+    == @riders.sum(rider => rider.seconds_held) + @trips.sum(trip => trip.rider.seconds_held)
   claim @riders.size <= capacity
   // Nobody is carried past their stop.
   claim every rider in @riders { rider.boarded_position <= @position <= rider.exit_position() }
@@ -49,7 +54,7 @@ pub fn Bus.new(position: Size) -> Bus { Bus { position } }
 // Runs one second at the door, which one person uses at a time. People get off before others get
 // on.
 pub fn Bus.let_off(edit self) {
-  claim @position == old @position
+  claim @position == old @position and @seconds_held == old @seconds_held
   claim @riders.size + @trips.size == old @riders.size + old @trips.size
 
   if @door_seconds > 0 { @door_seconds -= 1 }
@@ -90,13 +95,20 @@ pub fn Bus.drive(edit self) {
 // The riders who are going further, and so lose time if the bus is held here.
 pub fn Bus.staying_count(self) -> Size { @riders.count(rider => not rider.gets_off_at(@position)) }
 
+// This covers everyone who has ridden on the bus today.
+pub fn Bus.seconds_queued(self) -> Int {
+  @riders.sum(rider => rider.seconds_queued()) + @trips.sum(trip => trip.rider.seconds_queued())
+}
+
 pub fn Bus.count_held_second(edit self) {
+  claim @seconds_held == old @seconds_held + @staying_count()
   claim @position == old @position and @trips == old @trips and @riders.size == old @riders.size
   claim every seat, before in old @riders {
     @riders[seat].seconds_waited()
       == before.seconds_waited() + (if before.gets_off_at(@position) { 0 } else { 1 })
   }
 
+  @seconds_held += @staying_count()
   position = @position
   for edit rider in @riders {
     if not rider.gets_off_at(position) { rider.seconds_held += 1 }

@@ -1,0 +1,170 @@
+// The whole loop, run one second at a time.
+import ./bus { Bus }
+import ./platform { Passenger, Platform }
+import ./route { Stop, crossing_offset, loop_length, post, stop_at, stop_count }
+
+pub const bus_count = 3
+
+pub type BusIndex = Int where 0 <= it < bus_count
+
+// A driver reports to the inspector's stop whether or not an inspector is there. That gives the
+// player time to let one bus go and catch the next.
+const seconds_at_post = 35
+const seconds_at_other_stops = 6
+
+// The level crossing is closed from `from` until just before `until`.
+pub data Closure { from: Size, until: Size }
+
+pub fn Closure.covers(self, time: Int) -> Bool { @from <= time < @until }
+
+// All that happens to the buses from outside. `starts` has their positions, with the leader first.
+pub data Scenario { passengers: List<Passenger>, closures: List<Closure>, starts: List<Size> }
+  where starts.size == bus_count
+
+pub type Town {
+  pub readonly now: Size = 0,
+  pub readonly closures: List<Closure>,
+  pub readonly platforms: List<Platform>,
+  // Each bus follows the one before it, and the first follows the last.
+  pub readonly buses: List<Bus>,
+  // How long each bus has been first in line at the place where it is.
+  seconds_in_front: List<Size>,
+  pub readonly is_holding: Bool = false,
+}
+  claim @buses.size == bus_count and @seconds_in_front.size == bus_count
+  claim @platforms.size == stop_count
+  claim every i, platform in @platforms { Int(platform.stop) == i }
+  // Everyone who has left a queue is on a bus or has finished their trip.
+  claim @platforms.sum(platform => Int(platform.boarded))
+    == @buses.sum(bus => Int(bus.riders.size) + bus.trips.size)
+  // People come at their own times, whatever the buses do.
+  claim every platform in @platforms {
+    every i, passenger in platform.passengers {
+      (i < platform.arrived) == (passenger.arrives_at <= @now)
+    }
+  }
+
+pub fn Town.new(scenario: Scenario) -> Town {
+  var platforms = Stop.all.map(stop => Platform(stop, scenario.passengers))
+  for edit platform in platforms { platform.admit(0) }
+  Town {
+    closures: scenario.closures,
+    platforms,
+    buses: scenario.starts.map(position => Bus(position)),
+    seconds_in_front: List.filled(bus_count, Size(0)),
+  }
+}
+
+// All the waiting so far, including that of the people who are still in a queue.
+pub fn Town.seconds_waited(self) -> Int { @seconds_queued() + @seconds_held() }
+
+pub fn Town.seconds_queued(self) -> Int {
+  @buses.sum(bus => bus.seconds_queued())
+    + @platforms.sum(platform => platform.queue().sum(person => Int(@now) - person.arrives_at))
+}
+
+pub fn Town.seconds_held(self) -> Int { @buses.sum(bus => bus.seconds_held) }
+
+// A held bus also blocks any that are behind it at the stop, so their riders are held too.
+pub fn Town.held_count(self) -> Int {
+  if not @is_holding { return 0 }
+  @buses.sum(bus => if is_at_post(bus) { bus.staying_count() } else { 0 })
+}
+
+pub fn is_at_post(bus: Bus) -> Bool { stop_at(bus.position) == post }
+
+// The distance from a bus to the one that it follows.
+pub fn Town.gap_ahead(self, index: BusIndex) -> Int {
+  ahead = if index == 0 {
+    @buses[bus_count - 1].position + loop_length
+  } else {
+    @buses[index - 1].position
+  }
+
+  Int(ahead) - @buses[index].position
+}
+
+pub fn Town.gap_behind(self, index: BusIndex) -> Int { @gap_ahead((index + 1) % bus_count) }
+
+// Runs one second. `is_signalling` says whether the inspector's hand is up during it.
+pub fn Town.tick(edit self, is_signalling: Bool) {
+  claim @now == old @now + 1 and @closures == old @closures
+  claim every i, before in old @platforms { @platforms[i].passengers == before.passengers }
+  claim if @is_holding { is_signalling }
+
+  claim every i, before in old @buses { counts_hold(before, @buses[i], @is_holding) }
+
+  @work_doors()
+  @is_holding = is_signalling and (@is_holding or @has_bus_ready_at_post())
+  @hold_or_drive()
+  @now += 1
+  for edit platform in @platforms { platform.admit(@now) }
+}
+
+// Buses never overtake, and people only board the one in front.
+pub fn Town.is_in_front(self, index: BusIndex) -> Bool { @gap_ahead(index) > 0 }
+
+fn Town.work_doors(edit self) {
+  spec before = @buses
+  for index in 0..bus_count {
+    invariant every i, bus in @buses {
+      bus.position == before[i].position and bus.seconds_held == before[i].seconds_held
+    }
+
+    @buses[index].let_off()
+    if not @is_in_front(index) { continue }
+    @seconds_in_front[index] += 1
+    if stop_at(@buses[index].position) is some(stop) {
+      @buses[index].take_on(edit @platforms[Int(stop)], @now)
+    }
+  }
+}
+
+fn Town.is_ready(self, index: BusIndex) -> Bool {
+  bus = @buses[index]
+  @is_in_front(index) and bus.can_leave() and @seconds_in_front[index] > least_stay(bus.position)
+}
+
+fn least_stay(position: Size) -> Int {
+  stop = stop_at(position) else return 0
+  if stop == post { seconds_at_post } else { seconds_at_other_stops }
+}
+
+fn Town.has_bus_ready_at_post(self) -> Bool {
+  for index in 0..bus_count {
+    if is_at_post(@buses[index]) and @is_ready(index) { return true }
+  }
+
+  false
+}
+
+fn Town.hold_or_drive(edit self) {
+  spec before = @buses
+  for index in 0..bus_count {
+    invariant every i, bus in @buses {
+      if i < index { counts_hold(before[i], bus, @is_holding) } else { identical(bus, before[i]) }
+    }
+
+    if @is_holding and is_at_post(@buses[index]) {
+      @buses[index].count_held_second()
+    } else if @is_ready(index) and not @is_barred(@buses[index].position) {
+      @buses[index].drive()
+      @seconds_in_front[index] = 0
+    }
+  }
+}
+
+// A held bus stays where it is, and the second counts for everyone who is staying on it. No other
+// second ever counts as held.
+spec fn counts_hold(before: Bus, after: Bus, is_holding: Bool) -> Bool {
+  if is_holding and before.position % loop_length == post.offset {
+    after.position == before.position
+      and after.seconds_held == before.seconds_held + after.staying_count()
+  } else {
+    after.seconds_held == before.seconds_held
+  }
+}
+
+fn Town.is_barred(self, position: Size) -> Bool {
+  position % loop_length == crossing_offset and @closures.any(closure => closure.covers(@now))
+}

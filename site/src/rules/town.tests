@@ -1,0 +1,98 @@
+import ./bus { Rider }
+
+fn person(arrives_at: Size, origin: Stop, destination: Stop) -> Passenger {
+  Passenger { arrives_at, origin, destination }
+}
+
+fn town_of(passengers: List<Passenger>, starts: List<Size>, closures: List<Closure> = []) -> Town {
+  Town(Scenario { passengers, closures, starts })
+}
+
+fn run(edit town: Town, seconds: Int, is_signalling: Bool = false) {
+  for _ in 0..seconds { town.tick(is_signalling) }
+}
+
+fn positions(town: Town) -> List<Int> { town.buses.map(bus => Int(bus.position)) }
+
+test "someone waits from when they come until a bus takes them" {
+  var town = town_of([person(10, :library, :park)], [450, 250, 50])
+  run(edit town, 100)
+  expect town.seconds_queued() == 40 and town.seconds_held() == 0
+}
+
+test "a hold counts only from when the bus would have left, and release sends it on" {
+  var town = town_of(List.filled(2, person(0, :clock_tower, :park)), [800, 450, 150])
+  run(edit town, 35 + 60, is_signalling: true)
+  expect town.buses[0].position == 800 and town.seconds_held() == 2 * 60
+  run(edit town, 1)
+  expect town.buses[0].position == 801 and town.seconds_held() == 2 * 60
+}
+
+test "someone who boards a held bus goes on waiting" {
+  var town = town_of([person(50, :clock_tower, :park)], [800, 450, 150])
+  run(edit town, 80, is_signalling: true)
+  expect town.seconds_queued() == 0 and town.seconds_held() == 30
+}
+
+test "riders who are stuck behind a held bus are held too" {
+  // The second bus takes on its rider for 9 seconds, and reaches the post 100 seconds later.
+  var town = town_of([person(0, :chapel, :park)], [800, 700, 150])
+  run(edit town, 129, is_signalling: true)
+  expect positions(town)[..2] == [800, 800] and town.seconds_held() == 20
+}
+
+test "the signal stops no bus but the one at the post" {
+  var town = town_of([], [450, 250, 50])
+  run(edit town, 106, is_signalling: true)
+  expect positions(town) == [550, 350, 150] and not town.is_holding
+}
+
+test "buses pile up at a closed crossing, and leave it in order" {
+  var town = town_of([], [540, 510, 410], closures: [Closure { from: 0, until: 200 }])
+  run(edit town, 200)
+  expect positions(town) == [545, 545, 545]
+  run(edit town, 62)
+  expect positions(town) == [601, 600, 600]
+}
+
+data Party { minute: u8, origin: Stop, stops: u8, size: u8 }
+
+fn everyone_in(parties: [Party]) -> List<Passenger> {
+  parties.flat_map(party => {
+    destination = party.origin.onward(1 + party.stops % 7)
+    List.filled(party.size % 45, person(Int(party.minute % 20) * 60, party.origin, destination))
+  })
+}
+
+fn all_riders(town: Town) -> List<Rider> {
+  town.buses.flat_map(bus => bus.riders + bus.trips.map(trip => trip.rider))
+}
+
+test "whatever the inspector does, people board in order and all their waiting counts" (
+  parties: [Party; 6],
+  spells: [u8; 12],
+) {
+  var town =
+    town_of(everyone_in(parties), [800, 700, 300], closures: [Closure { from: 200, until: 500 }])
+
+  // This counts heads every second, where the town subtracts one time from another.
+  var queued = 0
+  for i, seconds in spells {
+    for _ in 0..Int(seconds) + 40 {
+      come = town.platforms.sum(platform => platform.arrived)
+      town.tick(i % 3 == 0)
+      queued += come - town.buses.sum(bus => bus.riders.size + bus.trips.size)
+    }
+
+    expect [0, 1, 2].all(index => town.gap_ahead(index) >= 0)
+  }
+
+  riders = all_riders(town)
+  expect town.seconds_queued() == queued
+  expect town.seconds_waited() == queued + riders.sum(rider => rider.seconds_held)
+  for platform in town.platforms {
+    from_here = riders.filter(rider => rider.passenger.origin == platform.stop)
+    in_boarding_order = from_here.sorted_by(rider => rider.boarded_at).map(rider => rider.passenger)
+    expect in_boarding_order == platform.passengers[..platform.boarded]
+  }
+}
