@@ -1,0 +1,71 @@
+// A day's work. It runs two towns side by side: the player's, and one that has no inspector.
+import ./day { Day, day_seconds }
+import ./snapshot { Snapshot }
+import ./town { Town }
+
+pub const seconds_between_records = 10
+
+pub data Record { inspected: Snapshot, uninspected: Snapshot }
+
+pub fn Record.seconds_saved(self) -> Int { @uninspected.seconds_waited - @inspected.seconds_waited }
+
+pub data Hold { key from: Int, until: Int }
+
+pub type Shift {
+  pub readonly day: Day,
+  pub readonly inspected: Town,
+  pub readonly uninspected: Town,
+  pub readonly records: List<Record>,
+  pub readonly holds: List<Hold> = [],
+}
+  claim @inspected.now == @uninspected.now and @inspected.now <= day_seconds
+  // Both towns have the same trains, and exactly the same passengers arriving at the same times.
+  claim @inspected.closures == @uninspected.closures
+  claim every i, platform in @inspected.platforms {
+    platform.passengers == @uninspected.platforms[i].passengers
+  }
+  // Nobody is ever held in the town that has no inspector.
+  claim every bus in @uninspected.buses { bus.seconds_held == 0 }
+
+pub fn Shift.new(day: Day) -> Shift {
+  start = Town(day.scenario())
+  Shift { day, inspected: start, uninspected: start, records: [record_of(start, start)] }
+}
+
+fn record_of(inspected: Town, uninspected: Town) -> Record {
+  Record { inspected: Snapshot(inspected), uninspected: Snapshot(uninspected) }
+}
+
+pub fn Shift.now(self) -> Size { @inspected.now }
+
+pub fn Shift.is_over(self) -> Bool { @now() == day_seconds }
+
+// How long the bus at the post has been held, which is zero if none is being held.
+pub fn Shift.seconds_into_hold(self) -> Int {
+  if @inspected.is_holding and @holds.last() is some(hold) { hold.until - hold.from } else { 0 }
+}
+
+// Runs one second in both towns, unless the day is over.
+pub fn Shift.tick(edit self, is_signalling: Bool) {
+  claim @now() == min((old self).now() + 1, day_seconds)
+
+  if @is_over() { return }
+  @inspected.tick(is_signalling)
+  @uninspected.tick(false)
+  now = @inspected.now
+  if @inspected.is_holding { add_held_second(edit @holds, now - 1) }
+  if now % seconds_between_records == 0 { @records.push(record_of(@inspected, @uninspected)) }
+}
+
+fn add_held_second(edit holds: List<Hold>, second: Int) {
+  if holds.last()?.until == second {
+    holds[holds.size - 1].until += 1
+  } else {
+    holds.push(Hold { from: second, until: second + 1 })
+  }
+}
+
+// Lets the rest of the day pass with no more holds.
+pub fn Shift.run_out(edit self) {
+  while not @is_over() { @tick(false) }
+}

@@ -1,0 +1,32 @@
+// What a town looks like at one moment. The map and the time chart are drawn from these.
+import ./route { loop_length, stop_spacing }
+import ./town { Town }
+
+pub data BusState { position: Int, gap_ahead: Int, rider_count: Int }
+
+pub data Snapshot {
+  time: Int,
+  buses: List<BusState>,
+  queue_sizes: List<Int>,
+  is_holding: Bool,
+  seconds_waited: Int,
+}
+
+pub fn Snapshot.new(town: Town) -> Snapshot {
+  Snapshot {
+    time: town.now,
+    buses: List.filled_by(town.buses.size, index => BusState {
+      position: town.buses[index].position,
+      gap_ahead: town.gap_ahead(index),
+      rider_count: town.buses[index].riders.size,
+    }),
+    queue_sizes: town.platforms.map(platform => Int(platform.queue_size())),
+    is_holding: town.is_holding,
+    seconds_waited: town.seconds_waited(),
+  }
+}
+
+// Whether all three buses are within one stop of each other.
+pub fn Snapshot.is_bunched(self) -> Bool {
+  @buses.any(bus => bus.gap_ahead >= loop_length - stop_spacing)
+}
