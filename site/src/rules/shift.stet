@@ -7,7 +7,9 @@ pub const seconds_between_records = 10
 
 pub data Record { inspected: Snapshot, uninspected: Snapshot }
 
-pub fn Record.seconds_saved(self) -> Int { @uninspected.seconds_waited - @inspected.seconds_waited }
+pub fn Record.minutes_saved(self) -> Int {
+  @uninspected.waiting.minutes() - @inspected.waiting.minutes()
+}
 
 pub data Hold { key from: Int, until: Int }
 
@@ -37,6 +39,8 @@ fn record_of(inspected: Town, uninspected: Town) -> Record {
 }
 
 pub fn Shift.now(self) -> Size { @inspected.now }
+
+pub fn Shift.current(self) -> Record { record_of(@inspected, @uninspected) }
 
 pub fn Shift.is_over(self) -> Bool { @now() == day_seconds }
 

@@ -2,7 +2,7 @@ test "an inspector who does nothing changes nothing, and the buses bunch" {
   var shift = Shift(each(Day.all))
   shift.run_out()
   expect shift.inspected == shift.uninspected and shift.holds.is_empty()
-  expect shift.records.all(record => record.seconds_saved() == 0)
+  expect shift.records.all(record => record.minutes_saved() == 0)
   expect shift.records[1080].uninspected.is_bunched()
 }
 
@@ -25,7 +25,7 @@ test "the day ends on time, even if the first bus is never released" {
   var shift = Shift(:monday)
   for _ in 0..day_seconds + 50 { shift.tick(true) }
   expect shift.now() == day_seconds and shift.records.size == 1081
-  expect shift.records[1080].seconds_saved() < 0
+  expect shift.records[1080].minutes_saved() < 0
 }
 
 expect not Shift(:monday).records[0].inspected.is_bunched()

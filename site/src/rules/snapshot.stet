@@ -2,6 +2,20 @@
 import ./route { loop_length, stop_spacing }
 import ./town { Town }
 
+// Each part is rounded by itself, so that the figures on the page add up.
+pub data Waiting { queued_minutes: Int, held_minutes: Int }
+
+pub fn Waiting.new(town: Town) -> Waiting {
+  Waiting {
+    queued_minutes: to_minutes(town.seconds_queued()),
+    held_minutes: to_minutes(town.seconds_held()),
+  }
+}
+
+pub fn Waiting.minutes(self) -> Int { @queued_minutes + @held_minutes }
+
+pub fn to_minutes(seconds: Int) -> Int { (seconds + 30).floor_div(60) }
+
 pub data BusState { position: Int, gap_ahead: Int, rider_count: Int }
 
 pub data Snapshot {
@@ -9,7 +23,7 @@ pub data Snapshot {
   buses: List<BusState>,
   queue_sizes: List<Int>,
   is_holding: Bool,
-  seconds_waited: Int,
+  waiting: Waiting,
 }
 
 pub fn Snapshot.new(town: Town) -> Snapshot {
@@ -22,7 +36,7 @@ pub fn Snapshot.new(town: Town) -> Snapshot {
     }),
     queue_sizes: town.platforms.map(platform => Int(platform.queue_size())),
     is_holding: town.is_holding,
-    seconds_waited: town.seconds_waited(),
+    waiting: Waiting(town),
   }
 }
 

@@ -55,9 +55,7 @@ pub fn Town.new(scenario: Scenario) -> Town {
   }
 }
 
-// All the waiting so far, including that of the people who are still in a queue.
-pub fn Town.seconds_waited(self) -> Int { @seconds_queued() + @seconds_held() }
-
+// This includes the time so far of the people who are still in a queue.
 pub fn Town.seconds_queued(self) -> Int {
   @buses.sum(bus => bus.seconds_queued())
     + @platforms.sum(platform => platform.queue().sum(person => Int(@now) - person.arrives_at))

@@ -89,7 +89,7 @@ test "whatever the inspector does, people board in order and all their waiting c
 
   riders = all_riders(town)
   expect town.seconds_queued() == queued
-  expect town.seconds_waited() == queued + riders.sum(rider => rider.seconds_held)
+  expect town.seconds_held() == riders.sum(rider => rider.seconds_held)
   for platform in town.platforms {
     from_here = riders.filter(rider => rider.passenger.origin == platform.stop)
     in_boarding_order = from_here.sorted_by(rider => rider.boarded_at).map(rider => rider.passenger)

@@ -1,0 +1,78 @@
+// The figures by which a day's work is judged.
+import ./day { Day }
+import ./shift { Shift, seconds_between_records }
+import ./snapshot { Snapshot, Waiting, to_minutes }
+import ./spacing { Spacing }
+import ./town { Town }
+
+pub type Stars = Int where 0 <= it <= 3
+
+// How the day went in one town.
+pub data Outcome {
+  passenger_count: Int,
+  waiting: Waiting,
+  average_seconds: Int,
+  longest_seconds: Int,
+  bunched_minutes: Int,
+}
+
+fn Outcome.new(town: Town, history: [Snapshot]) -> Outcome {
+  waits = each_wait(town)
+  Outcome {
+    passenger_count: waits.size,
+    waiting: Waiting(town),
+    average_seconds: if waits.is_empty() { 0 } else { waits.sum() / waits.size },
+    longest_seconds: waits.max() else 0,
+    bunched_minutes: to_minutes(
+      history.count(moment => moment.is_bunched()) * seconds_between_records
+    ),
+  }
+}
+
+// The seconds that each person has waited, whether they're queueing, riding or home.
+fn each_wait(town: Town) -> List<Int> {
+  queueing = town.platforms.flat_map(
+    platform => platform.queue().map(person => Int(town.now) - person.arrives_at)
+  )
+  riding = town.buses.flat_map(bus => bus.riders.map(rider => rider.seconds_waited()))
+  home = town.buses.flat_map(bus => bus.trips.map(trip => trip.rider.seconds_waited()))
+  queueing + riding + home
+}
+
+pub data Verdict { inspected: Outcome, uninspected: Outcome, mabel_minutes: Int }
+
+pub fn Verdict.new(shift: Shift) -> Verdict {
+  Verdict {
+    inspected: Outcome(shift.inspected, shift.records.map(record => record.inspected)),
+    uninspected: Outcome(shift.uninspected, shift.records.map(record => record.uninspected)),
+    mabel_minutes: saved_by_mabel(shift.day),
+  }
+}
+
+pub fn Verdict.minutes_saved(self) -> Int {
+  @uninspected.waiting.minutes() - @inspected.waiting.minutes()
+}
+
+// Mabel had this stop before the player, and hers is the score to beat. She holds every bus until
+// the gauge is a little past halfway, and never looks at what's coming.
+pub fn saved_by_mabel(day: Day) -> Int { mabel_scores[Int(day)] }
+
+const mabel_scores: List<Int> = Day.all.map(day => saved_by_releasing_at(day, 54))
+
+fn saved_by_releasing_at(day: Day, progress: Int) -> Int {
+  var shift = Shift(day)
+  while not shift.is_over() { shift.tick(Spacing(shift.inspected).progress() < progress) }
+  shift.current().minutes_saved()
+}
+
+// There's a star for each third of what Mabel saved.
+pub fn stars(minutes_saved: Int, mabel_minutes: Int) -> Stars {
+  claim if minutes_saved <= 0 {
+    result == 0
+  } else {
+    (result == 3) == (minutes_saved >= mabel_minutes)
+  }
+
+  if minutes_saved <= 0 { return 0 }
+  if minutes_saved >= mabel_minutes { 3 } else { 3 * minutes_saved / mabel_minutes }
+}

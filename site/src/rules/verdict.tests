@@ -1,0 +1,36 @@
+import ./platform { Passenger }
+import ./town { Scenario }
+
+test "an outcome counts people who are home, held aboard and still queueing" {
+  passengers: List<Passenger> = [
+    // A bus takes her after 50 seconds, and she's home before the end.
+    Passenger { arrives_at: 0, origin: :market, destination: :school },
+    // He boards at once, and is held from second 35 to second 300.
+    Passenger { arrives_at: 0, origin: :clock_tower, destination: :park },
+    // No bus comes for her.
+    Passenger { arrives_at: 150, origin: :library, destination: :park },
+  ]
+  var town = Town(Scenario { passengers, closures: [], starts: [800, 450, 150] })
+  for _ in 0..300 { town.tick(true) }
+  expect Outcome(town, []) == Outcome {
+    passenger_count: 3,
+    waiting: Waiting { queued_minutes: 3, held_minutes: 4 },
+    average_seconds: (50 + 265 + 150) / 3,
+    longest_seconds: 265,
+    bunched_minutes: 0,
+  }
+}
+
+test "on every day, following the gauge earns a star and Mabel can be beaten" {
+  day = each(Day.all)
+  scores = [51, 56, 58, 60].map(progress => saved_by_releasing_at(day, progress))
+  expect scores.all(score => stars(score, saved_by_mabel(day)) >= 1)
+  expect scores.any(score => score > saved_by_mabel(day))
+}
+
+test "holding far too long costs more than it saves" {
+  expect saved_by_releasing_at(:monday, 76) < 0
+}
+
+expect [-5, 0, 99, 100, 199, 200, 299, 300].map(saved => Int(stars(saved, 300)))
+  == [0, 0, 0, 1, 1, 2, 2, 3]
