@@ -12,7 +12,7 @@ pub table Day | label: Str  | title: Str             | hourly_at_each_stop: Int 
   monday      | "Monday"    | "First day on the job" | 33                       | 1
   tuesday     | "Tuesday"   | "Slow trains"          | 33                       | 2
   wednesday   | "Wednesday" | "Market day"           | 33                       | 3
-  thursday    | "Thursday"  | "Rain"                 | 40                       | 4
+  thursday    | "Thursday"  | "Rain"                 | 40                       | 8
   friday      | "Friday"    | "Three at once"        | 36                       | 5
 }
 

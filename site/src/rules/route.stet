@@ -8,7 +8,7 @@ pub const stop_spacing = 100
 pub const loop_length = stop_count * stop_spacing
 
 // Buses wait here while the level crossing is closed.
-pub const crossing_offset = 545
+pub const crossing_offset = 422
 
 pub table Stop | label: Str    | offset: Int {
   clock_tower  | "Clock Tower" | 0

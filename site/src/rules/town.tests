@@ -48,11 +48,11 @@ test "the signal stops no bus but the one at the post" {
 }
 
 test "buses pile up at a closed crossing, and leave it in order" {
-  var town = town_of([], [540, 510, 410], closures: [Closure { from: 0, until: 200 }])
+  var town = town_of([], [420, 380, 290], closures: [Closure { from: 0, until: 200 }])
   run(edit town, 200)
-  expect positions(town) == [545, 545, 545]
-  run(edit town, 62)
-  expect positions(town) == [601, 600, 600]
+  expect positions(town) == [422, 422, 422]
+  run(edit town, 85)
+  expect positions(town) == [501, 500, 500]
 }
 
 data Party { minute: u8, origin: Stop, stops: u8, size: u8 }

@@ -54,10 +54,10 @@ pub fn Verdict.minutes_saved(self) -> Int {
 }
 
 // Mabel had this stop before the player, and hers is the score to beat. She holds every bus until
-// the gauge is a little past halfway, and never looks at what's coming.
+// the gauge is just past halfway, and never looks at what's coming.
 pub fn saved_by_mabel(day: Day) -> Int { mabel_scores[Int(day)] }
 
-const mabel_scores: List<Int> = Day.all.map(day => saved_by_releasing_at(day, 54))
+const mabel_scores: List<Int> = Day.all.map(day => saved_by_releasing_at(day, 51))
 
 fn saved_by_releasing_at(day: Day, progress: Int) -> Int {
   var shift = Shift(day)

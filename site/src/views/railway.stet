@@ -1,0 +1,61 @@
+// The railway comes out of a tunnel and crosses the top of the loop.
+import ./road
+import ../rules/day { Upset }
+import ../rules/route { crossing_offset }
+
+const tunnel_y = 186
+const wagon_length = 32
+const wagon_count = 7
+
+// `train` is the one that's passing, if there is one.
+pub view Railway(train: Upset?, time: Int) {
+  // The rails are just past the nose of a waiting bus.
+  crossing = road.spot_at(crossing_offset + 19)
+
+  <g transform="translate({crossing.x} 0)">
+    <path d="M0 0V{tunnel_y}" stroke="#a58b6a" stroke-width="18" stroke-dasharray="3 5"/>
+    <path d="M-5 0V{tunnel_y}M5 0V{tunnel_y}" stroke="#3c434b" stroke-width="1.5"/>
+    if train is some(passing) { <Train passing={passing} time={time}/> }
+    <g transform="translate(0 {tunnel_y})">
+      <path d="M-58 44q12 -52 58 -52t58 52q-58 12 -116 0z" fill="#9dc07f"/>
+      <path
+        d="M-17 -3q17 -9 34 0"
+        stroke="#8b8577"
+        stroke-width="7"
+        stroke-linecap="round"
+        fill="none"
+      />
+    </g>
+    <g
+      class="barrier"
+      class.closed={train is not none}
+      transform="translate(16 {crossing.y - 19.0})"
+    >
+      <g>
+        <path d="M0 0v36" stroke="#fff" stroke-width="4"/>
+        <path d="M0 0v36" stroke="#d6402f" stroke-width="4" stroke-dasharray="6"/>
+      </g>
+      <circle r="5"/>
+    </g>
+  </g>
+}
+
+view Train(passing: Upset, time: Int) {
+  journey = tunnel_y + wagon_count * wagon_length
+  front = tunnel_y - journey * (time - passing.from) / (passing.until - passing.from)
+
+  for wagon in 0..wagon_count {
+    y = front + wagon * wagon_length
+    if y > tunnel_y { continue }
+    <rect
+      x="-9"
+      y={y}
+      width="18"
+      height={wagon_length - 3}
+      rx={if wagon == 0 { 7 } else { 2 }}
+      fill={if wagon == 0 { "#2f5d55" } else { "#3a3532" }}
+      stroke={if wagon == 0 { "#ffd873" } else { "#9b6240" }}
+      stroke-width="3"
+    />
+  }
+}
