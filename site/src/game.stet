@@ -1,0 +1,90 @@
+// The state of the game, and the clock that drives it.
+import ./rules/day { Day }
+import ./rules/shift { Shift }
+import ./rules/spacing { Spacing }
+
+pub type Phase = briefing | playing | paused | report
+
+// Something that's keeping the hold button down. The signal stays up until the last one lets go.
+pub type Grip = space_bar | enter_key | pointer(id: Int)
+
+// How many of the town's seconds pass in one of the player's, while a bus is at the post.
+pub table Pace | label: Str | rate: F64 {
+  gentle       | "Gentle"   | 18.0
+  steady       | "Steady"   | 32.0
+  brisk        | "Brisk"    | 55.0
+}
+
+// Time passes this many times faster while there's no bus near enough to hold.
+const hurry_between_buses = 3.0
+const near_distance = 25
+
+pub var shift = Shift(:monday)
+pub var phase = Phase.briefing
+pub var pace = Pace.steady
+var grips = Set<Grip>()
+
+pub live is_signalling = @grips.size > 0
+pub live current = @shift.current()
+pub live spacing = Spacing(@shift.inspected)
+
+pub fn open(day: Day) {
+  @shift = Shift(day)
+  enter(:briefing)
+}
+
+pub fn play() {
+  if @phase is :briefing | :paused { enter(:playing) }
+}
+
+pub fn pause() {
+  if @phase == :playing { enter(:paused) }
+}
+
+pub fn clock_off() {
+  @shift.run_out()
+  enter(:report)
+}
+
+pub fn set_pace(chosen: Pace) { @pace = chosen }
+
+pub fn press(grip: Grip) {
+  if @phase == :playing { @grips.add(grip) }
+}
+
+pub fn release(grip: Grip) { _ = @grips.swap_remove(grip) }
+
+// The button may not hear its release once the phase has changed, so every grip ends here.
+fn enter(next: Phase) {
+  @phase = next
+  @grips = Set()
+}
+
+task run_clock {
+  run while @phase == :playing
+
+  var last_frame = await Window.next_frame()
+  var seconds_due = 0.0
+  while not @shift.is_over() {
+    now = await Window.next_frame()
+    hurry = if @spacing.distance > near_distance { hurry_between_buses } else { 1.0 }
+
+    // A slow frame mustn't let a bus slip by, so only part of a long gap counts.
+    seconds_due += min(now - last_frame, 250.0) / 1000.0 * @pace.rate * hurry
+    last_frame = now
+    while seconds_due >= 1.0 {
+      @shift.tick(@is_signalling)
+      seconds_due -= 1.0
+    }
+  }
+
+  clock_off()
+}
+
+// A key that's let go in another window is never reported.
+task pause_when_away {
+  loop {
+    await Window.wait_for(["blur", "visibilitychange"])
+    pause()
+  }
+}

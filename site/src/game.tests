@@ -1,0 +1,79 @@
+import test_tabs { css, open_tab, wait }
+import ./helpers { is_red_at_post, start_monday }
+
+with test_tabs
+
+test "nothing moves until the day is started, and then a bus leaves by itself" {
+  tab = open_tab("/")
+  wait(5s)
+  expect is_red_at_post(tab)
+  tab.click("Start the day")
+  wait(2s)
+  expect not is_red_at_post(tab)
+}
+
+test "a key holds the bus until it's let go" {
+  key = each("space", "enter")
+  tab = start_monday()
+  tab.key_down(key)
+  expect tab.is_visible("The bus will wait")
+  wait(4s)
+  expect is_red_at_post(tab) and tab.is_visible("Holding…")
+  tab.key_up(key)
+  wait(500ms)
+  expect not is_red_at_post(tab)
+}
+
+test "a pointer that slides off the button still releases the bus" {
+  tab = start_monday()
+  tab.point_at(css("#hold"), 20, 20)
+  tab.pointer_down()
+  tab.point_at(css("h1"), 5, 5)
+  wait(3s)
+  expect is_red_at_post(tab)
+  tab.pointer_up()
+  wait(500ms)
+  expect not is_red_at_post(tab)
+}
+
+test "with a finger and a key both down, the bus waits for both" {
+  tab = start_monday()
+  tab.finger_down(css("#hold"), 20, 20)
+  tab.key_down("space")
+  tab.key_up("space")
+  wait(3s)
+  expect is_red_at_post(tab)
+  tab.finger_up()
+  wait(500ms)
+  expect not is_red_at_post(tab)
+}
+
+test "leaving the tab in the middle of a hold pauses the day, and drops the signal" {
+  tab = start_monday()
+  tab.key_down("space")
+  wait(2s)
+  tab.hide()
+  tab.show()
+  wait(10s)
+  expect tab.is_visible("Tea break") and is_red_at_post(tab)
+  tab.click("Back to work")
+  wait(1s)
+  expect not is_red_at_post(tab) and tab.is_focused(css("#hold"))
+}
+
+test "starting over puts the buses back" {
+  tab = start_monday()
+  wait(5s)
+  tab.press("p")
+  tab.click("Start over")
+  expect is_red_at_post(tab) and tab.is_visible("Start the day")
+}
+
+test "the gauge gives the gaps, and changes its advice as a hold goes on" {
+  tab = start_monday()
+  expect tab.texts(css(".gaps span")) == ["Blue is 2.6 stops behind", "Yellow is 2.7 stops ahead"]
+  expect tab.is_visible("Red is nicely spaced. Let it go.")
+  tab.key_down("space")
+  wait(5s)
+  expect tab.is_visible("Red is late. Let it go!")
+}

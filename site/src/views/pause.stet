@@ -1,0 +1,33 @@
+import widgets/dialog
+import ./words
+import ../game { Pace }
+
+pub view PauseDialog() {
+  <dialog.Dialog aria-label="Paused" on.close={game.play()}>
+    <div class="stack">
+      <h2>"Tea break"</h2>
+      <p>
+        "The clock has stopped at {words.clock(game.shift.now())}. If you clock off early, the buses finish the day without you."
+      </p>
+      <PaceChoice/>
+      <div class="row">
+        <button class="primary" autofocus on.click={game.play()}>"Back to work"</button>
+        <button on.click={game.clock_off()}>"Clock off early"</button>
+        <button on.click={game.open(game.shift.day)}>"Start over"</button>
+      </div>
+    </div>
+  </dialog.Dialog>
+}
+
+pub view PaceChoice() {
+  <div class="row">
+    <span class="muted">"Pace"</span>
+    <div class="segmented" role="group" aria-label="Pace">
+      for pace in Pace.all {
+        <button aria-pressed={pace == game.pace} on.click={game.set_pace(pace)}>
+          {pace.label}
+        </button>
+      }
+    </div>
+  </div>
+}

@@ -1,0 +1,16 @@
+// How times and distances are written.
+import ../rules/day { first_hour }
+import ../rules/route { stop_spacing }
+
+// The time on the town's clock, such as "3:05".
+pub fn clock(seconds: Int) -> Text {
+  "{first_hour + seconds / 3600}:{(seconds / 60 % 60).zero_pad(2)}"
+}
+
+pub fn stops(distance: Int) -> Text { "{(F64(distance) / F64(stop_spacing)).to_fixed(1)} stops" }
+
+pub fn minutes(count: Int) -> Text { "{count.with_commas()} min" }
+
+expect clock(0) == "2:00" and clock(3959) == "3:05" and clock(10800) == "5:00"
+expect stops(270) == "2.7 stops"
+expect minutes(1234) == "1,234 min"
