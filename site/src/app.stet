@@ -1,6 +1,7 @@
 import ./game
 import ./views/controls { Gauge, HoldButton }
 import ./views/pause { PauseDialog }
+import ./views/stop_scene { StopScene }
 import ./views/town_map { TownMap }
 
 view Page() {
@@ -9,6 +10,7 @@ view Page() {
     <div class="street">
       <TownMap day={game.shift.day} moment={game.current.inspected} has_inspector={true}/>
       <div class="desk">
+        <StopScene/>
         if game.phase == :briefing {
           <button class="primary" on.click={game.play()}>"Start the day"</button>
         } else {
