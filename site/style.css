@@ -6,6 +6,8 @@
   --background: light-dark(#f7f1e3, #191d1c);
   --font-heading: Rockwell, "Roboto Slab", Georgia, "DejaVu Serif", serif;
   --picture-radius: 14px;
+  --gain: light-dark(#1c7448, #6fcf9b);
+  --loss: light-dark(#b92f1e, #ff8f7d);
 
   /* The pictures keep these colors in the dark too. */
   --ink: #26303a;
@@ -13,7 +15,8 @@
   --signal: #c23321;
 }
 
-main { max-width: 80rem; margin-inline: auto; padding: 1rem 1.5rem; display: grid; gap: 1rem; grid-template-columns: minmax(0, 1fr) }
+.gain { color: var(--gain) }
+.loss { color: var(--loss) }
 
 /* People look the same on the map and at the stop. */
 .coat-0 { fill: #3f5573 }

@@ -1,2 +1,9 @@
-.street { display: grid; grid-template-columns: minmax(0, 7fr) minmax(0, 5fr); gap: 1rem 1.5rem }
-.desk { display: grid; gap: 1rem; align-content: space-between }
+main { display: grid; grid-template-columns: minmax(0, 1fr); gap: 1rem; max-width: 86rem; margin-inline: auto; padding: 1rem 1.5rem }
+header { display: flex; flex-wrap: wrap; align-items: center; gap: 0.5rem; min-height: 3.25rem }
+h1 { display: flex; flex: 1; align-items: center; gap: 0.4em; margin: 0; font-size: 1.9rem; white-space: nowrap }
+h1 img { width: 1.3em }
+
+@media (width < 52rem) {
+  main { gap: 0.5rem; padding: 0.25rem 0.75rem 1rem }
+  h1 { font-size: 1.1rem }
+}

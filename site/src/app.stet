@@ -1,25 +1,28 @@
+import icons { Icon }
+import widgets/tooltips
 import ./game
-import ./views/controls { Gauge, HoldButton }
 import ./views/pause { PauseDialog }
-import ./views/stop_scene { StopScene }
-import ./views/town_map { TownMap }
+import ./views/street { Street }
 
 view Page() {
   <main on.keydown={key_down(event)} on.keyup={key_up(event)}>
-    <h1>"Three Buses at Once"</h1>
-    <div class="street">
-      <TownMap day={game.shift.day} moment={game.current.inspected} has_inspector={true}/>
-      <div class="desk">
-        <StopScene/>
-        if game.phase == :briefing {
-          <button class="primary" on.click={game.play()}>"Start the day"</button>
-        } else {
-          <Gauge spacing={game.spacing}/>
-          <HoldButton/>
-        }
-      </div>
-    </div>
+    <header>
+      <h1><img src="/icon.svg" alt=""/>"Three Buses at Once"</h1>
+      if game.phase is :playing | :paused {
+        <button
+          class="icon"
+          aria-label="Pause"
+          data-tip="Pause"
+          data-tip-keys="P"
+          on.click={game.pause()}
+        >
+          <Icon name={icons.pause}/>
+        </button>
+      }
+    </header>
+    <Street/>
     if game.phase == :paused { <PauseDialog/> }
+    <tooltips.Tooltips/>
   </main>
 }
 

@@ -1,0 +1,28 @@
+// What the player is told before a day begins.
+import ./pause { PaceChoice }
+import ../game
+import ../rules/day { Day }
+import ../rules/verdict { saved_by_mabel }
+
+pub view Briefing(day: Day) {
+  <section class="briefing">
+    <h2>"{day.label}: {day.title}"</h2>
+    <p>{story(day)}</p>
+    <p>
+      <strong>"Hold the button to keep a bus at your stop, and let go to send it on."</strong>
+      " Time held aboard counts as waiting. Mabel, who had this job before you, saved {saved_by_mabel(day).with_commas()} minutes."
+    </p>
+    <footer>
+      <button id="start" class="primary" autofocus on.click={game.play()}>"Start the day"</button>
+      <PaceChoice/>
+    </footer>
+  </section>
+}
+
+table story(day: Day) -> Str {
+  :monday    => "A late bus finds more passengers and gets later still, until three turn up at once."
+  :tuesday   => "Four goods trains will crawl over the crossing today. Watch which bus gets caught."
+  :wednesday => "The market closes between two school bells, and everyone wants the same bus home."
+  :thursday  => "Nobody is walking today. Fuller buses bunch faster, and cost more to hold."
+  :friday    => "The depot has sent all three out nose to tail. Let the first go, and catch the next."
+}

@@ -1,0 +1,30 @@
+.street { display: grid; grid-template-columns: minmax(0, 4fr) minmax(0, 3fr); gap: 1rem 1.5rem; align-items: start }
+.desk { display: grid; grid-area: 1 / 2 / 3; gap: 1rem; align-self: stretch; align-content: space-between }
+.controls { display: grid; gap: 0.8rem }
+
+.map, .scene { position: relative; overflow: hidden; border-radius: var(--picture-radius) }
+
+.rainy :is(.map, .scene)::after {
+  content: "";
+  position: absolute;
+  inset: -30%;
+  rotate: 12deg;
+  background:
+    radial-gradient(1.5px 9px, #fffc, transparent) 0 0 / 47px 60px,
+    radial-gradient(1.5px 7px, #fffa, transparent) 0 0 / 71px 40px,
+    #35507022;
+  pointer-events: none;
+}
+
+@media (prefers-reduced-motion: no-preference) {
+  .rainy :is(.map, .scene)::after { animation: rain 0.5s linear infinite }
+}
+
+@keyframes rain { to { background-position: 0 120px } }
+
+@media (width < 52rem) {
+  .street { display: flex; flex-direction: column; align-items: stretch; gap: 0.6rem; width: min(100%, 34rem); margin-inline: auto }
+  .desk { display: contents }
+  .before-work .map { order: 1 }
+  .controls { position: sticky; bottom: 0; gap: 0.5rem; padding-block: 0.3rem; background: var(--background) }
+}

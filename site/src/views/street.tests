@@ -1,0 +1,37 @@
+import test_tabs { css, open_tab, wait }
+import ../helpers { start_monday }
+
+with test_tabs
+
+test "the pace sets how fast the clock runs" {
+  (pace, time) = each(("Gentle", "2:03 pm"), ("Steady", "2:05 pm"), ("Brisk", "2:10 pm"))
+  tab = open_tab("/")
+  tab.set_frame_rate(4)
+  tab.click(pace)
+  tab.click("Start the day")
+  tab.key_down("space")
+  wait(11s)
+  expect tab.texts(css(".clock")) == [time]
+}
+
+test "the crossing closes for the train that the news promised" {
+  tab = start_monday()
+  expect tab.is_visible("A slow train at 2:12") and tab.count(css(".barrier.closed")) == 0
+  tab.key_down("space")
+  wait(24s)
+  expect tab.is_visible("The crossing is shut!") and tab.count(css(".barrier.closed")) == 1
+}
+
+test "the Pause button stops the clock" {
+  tab = start_monday()
+  tab.click("Pause")
+  wait(30s)
+  expect tab.texts(css(".clock")) == ["2:00 pm"]
+}
+
+test "on a small phone, nothing overflows and the hold button is on the screen" {
+  tab = start_monday()
+  tab.resize(360, 640)
+  button = tab.bounding_box(css("#hold"))
+  expect not tab.overflows_horizontally(css("html")) and button.y + button.height <= 640.0
+}
