@@ -3,16 +3,20 @@
 @palette { color: #1f5c50; gray: warm }
 
 :root {
-  --background: light-dark(#f7f1e3, #191d1c);
+  --background: #f7f1e3;
   --font-heading: Rockwell, "Roboto Slab", Georgia, "DejaVu Serif", serif;
   --picture-radius: 14px;
-  --gain: light-dark(#1c7448, #6fcf9b);
-  --loss: light-dark(#b92f1e, #ff8f7d);
+  --gain: #1c7448;
+  --loss: #b92f1e;
 
   /* The pictures keep these colors in the dark too. */
   --ink: #26303a;
   --pine: #1f5c50;
   --signal: #c23321;
+}
+
+@media (prefers-color-scheme: dark) {
+  :root { --background: #191d1c; --gain: #6fcf9b; --loss: #ff8f7d }
 }
 
 .gain { color: var(--gain) }

@@ -2,6 +2,7 @@ import icons { Icon }
 import widgets/tooltips
 import ./game
 import ./views/pause { PauseDialog }
+import ./views/report { Report }
 import ./views/street { Street }
 
 view Page() {
@@ -20,7 +21,7 @@ view Page() {
         </button>
       }
     </header>
-    <Street/>
+    if game.phase == :report { <Report/> } else { <Street/> }
     if game.phase == :paused { <PauseDialog/> }
     <tooltips.Tooltips/>
   </main>

@@ -1,4 +1,4 @@
-import test_tabs { BrowserTab, css, open_tab }
+import test_tabs { BrowserTab, css, open_tab, wait }
 
 // Opens Monday and starts it. The red bus is at the post, and is ready to leave in about a second.
 pub fn start_monday() -> BrowserTab {
@@ -10,4 +10,19 @@ pub fn start_monday() -> BrowserTab {
 
 pub fn is_red_at_post(tab: BrowserTab) -> Bool {
   tab.attribute(css(".map-bus.red"), "transform") == "translate(380 410)"
+}
+
+pub fn clock_off(tab: BrowserTab) {
+  tab.press("p")
+  tab.click("Clock off early")
+}
+
+// Signals for the day's first 160 seconds, and never again.
+pub fn finish_monday_with_one_hold() -> BrowserTab {
+  tab = start_monday()
+  tab.key_down("space")
+  wait(5020ms)
+  tab.key_up("space")
+  clock_off(tab)
+  tab
 }

@@ -1,5 +1,6 @@
 .briefing { display: grid; gap: 0.6rem }
 h2, p { margin: 0 }
-h2 { font-size: 1.35rem }
+h2 { font: 700 1.35rem var(--font-heading) }
+p { font-size: 1rem }
 footer { display: flex; flex-wrap: wrap; align-items: center; gap: 0.75rem 1.25rem; margin-top: 0.4rem }
 #start { flex: 1 0 10rem; height: 3.25rem; border-radius: var(--picture-radius); font: 700 1.15rem var(--font-heading) }

@@ -5,7 +5,7 @@ p { margin: 0; white-space: nowrap }
 .news { text-align: end; color: var(--muted-foreground) }
 .news.now { color: var(--loss); font-weight: 700 }
 
-.track { position: relative; height: 8px; border-radius: 4px; background: light-dark(#e3d9c0, #39403d) }
+.track { position: relative; height: 8px; border-radius: 4px; background: #998a6640 }
 .elapsed { height: 100%; border-radius: inherit; background: var(--gain) }
 
 .upset { position: absolute; top: 50%; translate: -50% -50%; transition: scale 0.2s }

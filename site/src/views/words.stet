@@ -11,6 +11,9 @@ pub fn stops(distance: Int) -> Text { "{(F64(distance) / F64(stop_spacing)).to_f
 
 pub fn minutes(count: Int) -> Text { "{count.with_commas()} min" }
 
+pub fn duration(seconds: Int) -> Text { "{seconds / 60} min {(seconds % 60).zero_pad(2)} s" }
+
+expect duration(185) == "3 min 05 s"
 expect clock(0) == "2:00" and clock(3959) == "3:05" and clock(10800) == "5:00"
 expect stops(270) == "2.7 stops"
 expect minutes(1234) == "1,234 min"

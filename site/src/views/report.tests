@@ -1,0 +1,57 @@
+import test_tabs { css, wait }
+import ../helpers { clock_off, finish_monday_with_one_hold, start_monday }
+import ../rules/town { Town }
+
+with test_tabs
+
+data HeadCount { queued: Int = 0, held: Int = 0 }
+
+// Counts the people who are waiting in each second of a Monday, without the totals that the page
+// uses.
+fn count_heads(signal_seconds: Int) -> HeadCount {
+  var monday = Town(Day.monday.scenario()), count = HeadCount {}
+  for second in 0..10800 {
+    come = monday.platforms.sum(platform => platform.arrived)
+    monday.tick(second < signal_seconds)
+    count.queued += come - monday.platforms.sum(platform => platform.boarded)
+    if 35 <= second < signal_seconds { count.held += monday.buses[0].riders.size }
+  }
+
+  count
+}
+
+test "the report's figures match a count of heads" {
+  tab = finish_monday_with_one_hold()
+  expect count_heads(160) == HeadCount { queued: 9040 * 60 + 33, held: 2 * 125 + 42 }
+  expect count_heads(0) == HeadCount { queued: 8255 * 60 + 53, held: 0 }
+  expect tab.texts(css("h2")) == ["You cost the town 790 minutes"]
+  expect tab.texts(css("tbody td")).chunks(3).map(row => row.join(" | ")) == [
+    "Queueing at stops | 9,041 min | 8,256 min",
+    "Held aboard | 5 min | 0 min",
+    "All waiting | 9,046 min | 8,256 min",
+    "Average wait | 10 min 40 s | 9 min 44 s",
+    "Longest wait | 26 min 31 s | 27 min 29 s",
+    "All three bunched | 144 min | 129 min",
+  ]
+  expect tab.has_text(css(".figures"), "the same 848 passengers")
+}
+
+test "an inspector who never holds a bus saves nothing, and can go on to the next day" {
+  tab = start_monday()
+  clock_off(tab)
+  expect tab.texts(css("h2")) == ["You made no difference"]
+  expect tab.attribute(css(".headline .stars"), "aria-label") == "0 of 3 stars"
+  tab.click("On to Tuesday")
+  expect tab.is_visible("Tuesday: Slow trains") and tab.texts(css(".clock")) == ["2:00 pm"]
+}
+
+test "a day ends by itself in the middle of a hold, and the next try starts with no signal" {
+  set_time_limit(2m)
+  tab = start_monday()
+  tab.key_down("space")
+  wait(340s)
+  expect tab.has_text(css("h2"), "You cost the town") and tab.is_focused(css("h2"))
+  tab.click("Try Monday again")
+  tab.click("Start the day")
+  expect tab.attribute(css("#hold"), "aria-pressed") == "false"
+}
