@@ -1,5 +1,6 @@
 // The screen at the end of a day.
 import ./figures { Figures }
+import ./replay { Replay }
 import ./star_row { StarRow }
 import ../game
 import ../rules/day { Day }
@@ -9,6 +10,7 @@ pub view Report() {
   live result = Verdict(game.shift)
 
   <Headline day={game.shift.day} saved={@result.minutes_saved()} mabel={@result.mabel_minutes}/>
+  <Replay shift={game.shift}/>
   <Figures result={@result}/>
 }
 
