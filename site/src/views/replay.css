@@ -1,2 +1,29 @@
-.replay { --chart-left: 4.75rem; --chart-right: 0.9rem }
-.charts { display: grid; grid-template-rows: 16rem 16rem 11rem; gap: 0.75rem }
+.replay {
+  --chart-left: 4.75rem;
+  --chart-right: 0.9rem;
+
+  display: grid;
+  grid-template: auto auto auto 11rem / minmax(0, 9fr) minmax(0, 4fr);
+  gap: 0.75rem 1.5rem;
+}
+
+.key { align-self: center; margin: 0 }
+.scrubber { display: flex; align-items: center; gap: 0.75rem; font-variant-numeric: tabular-nums }
+.scrubber button { flex: 0 0 6.25rem }
+.scrubber input { flex: 1; min-width: 0 }
+
+.charts, .towns { position: relative; display: grid; grid-row: span 3; grid-template-rows: subgrid }
+.pointing-area { position: absolute; inset: 2.2rem var(--chart-right) 1.6rem var(--chart-left); cursor: crosshair; touch-action: pan-y }
+.cursor { position: absolute; inset-block: 0; border-left: 1px dashed var(--muted-foreground) }
+
+figure { margin: 0 }
+figcaption { margin-block: 0.2rem 0.5rem }
+.readout { display: grid; place-content: center; margin: 0; text-align: center }
+.readout strong { font-size: 2rem; font-variant-numeric: tabular-nums }
+
+@media (width < 52rem) {
+  .replay { display: flex; flex-direction: column }
+  .scrubber { position: sticky; top: 0; z-index: 1; padding-block: 0.5rem; background: var(--background) }
+  .charts { grid-template-rows: 16rem 16rem 11rem; gap: 0.75rem }
+  .towns { grid-template: none / repeat(auto-fit, minmax(15rem, 1fr)); gap: 0.75rem }
+}

@@ -1,23 +1,110 @@
-// The charts of a finished day.
+// The charts of a finished day, beside maps of both towns at whichever moment is picked.
+import icons { Icon }
 import ./charts { PathChart, SavingsChart }
-import ../rules/shift { Shift }
+import ./timeline { percent_of_day }
+import ./town_map { TownMap }
+import ./words
+import ../rules/shift { Record, Shift }
 
 pub view Replay(shift: Shift) {
-  live inspected = shift.records.map(record => record.inspected)
-  live uninspected = shift.records.map(record => record.uninspected)
+  live last = Int(shift.records.size) - 1
+
+  // This is a position among the day's records.
+  var cursor = Int(shift.records.size) - 1
+  var is_playing = false
+  live record = shift.records[@cursor]
+  live time = @record.inspected.time
+
+  task play {
+    run while @is_playing
+
+    if @cursor == @last { @cursor = 0 }
+    while @cursor < @last {
+      await sleep(30ms)
+      @cursor += 1
+    }
+
+    @is_playing = false
+  }
+
+  fn pick(position: Int) {
+    @is_playing = false
+    @cursor = position
+  }
+
+  fn follow_pointer(event: PointerEvent) {
+    if not @is_playing {
+      @cursor = (event.x / event.width * F64(@last)).round().to_int_clamped(0, @last)
+    }
+  }
 
   <section class="replay">
     <p class="key muted">
       "Each line is a bus, climbing once round the loop. Lines that run together are a bunch. The bars along the bottom are your holds."
     </p>
+    <div class="scrubber">
+      <button on.click={@is_playing = not @is_playing}>
+        if @is_playing {
+          <Icon name={icons.pause}/>"Stop"
+        } else {
+          <Icon name={icons.play}/>"Replay"
+        }
+      </button>
+      <input
+        type="range"
+        aria-label="Time of day"
+        aria-valuetext={words.clock(@time)}
+        min="0"
+        max={@last}
+        value={@cursor}
+        on.input={pick(value)}
+      />
+      <strong>{words.clock(@time)}</strong>
+    </div>
     <div class="charts">
-      <div id="inspected">
-        <PathChart title="With you" day={shift.day} history={@inspected} holds={shift.holds}/>
+      <Charts shift={shift}/>
+      <div
+        class="pointing-area"
+        on.pointerdown={follow_pointer(event)}
+        on.pointermove={follow_pointer(event)}
+      >
+        <div class="cursor" style.left="{percent_of_day(@time)}%"></div>
       </div>
-      <div id="uninspected">
-        <PathChart title="With no inspector" day={shift.day} history={@uninspected} holds={[]}/>
-      </div>
-      <SavingsChart records={shift.records}/>
+    </div>
+    <div class="towns">
+      <figure id="inspected-map">
+        <figcaption>"With you, at {words.clock(@time)}"</figcaption>
+        <TownMap day={shift.day} moment={@record.inspected} has_inspector={true}/>
+      </figure>
+      <figure id="uninspected-map">
+        <figcaption>"With no inspector, at {words.clock(@time)}"</figcaption>
+        <TownMap day={shift.day} moment={@record.uninspected} has_inspector={false}/>
+      </figure>
+      <Readout record={@record}/>
     </div>
   </section>
+}
+
+view Charts(shift: Shift) {
+  live inspected = shift.records.map(record => record.inspected)
+  live uninspected = shift.records.map(record => record.uninspected)
+
+  <div id="inspected">
+    <PathChart title="With you" day={shift.day} history={@inspected} holds={shift.holds}/>
+  </div>
+  <div id="uninspected">
+    <PathChart title="With no inspector" day={shift.day} history={@uninspected} holds={[]}/>
+  </div>
+  <SavingsChart records={shift.records}/>
+}
+
+view Readout(record: Record) {
+  saved = record.minutes_saved()
+
+  <p class="readout">
+    <span>
+      "By {words.clock(record.inspected.time)} you had {if saved < 0 { "lost" } else { "saved" }}"
+    </span>
+    <strong class.gain={saved > 0} class.loss={saved < 0}>{words.minutes(saved.abs())}</strong>
+  </p>
 }
