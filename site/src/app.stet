@@ -1,9 +1,11 @@
 import icons { Icon }
+import widgets/tabs
 import widgets/tooltips
 import ./game
 import ./views/pause { PauseDialog }
 import ./views/report { Report }
 import ./views/street { Street }
+import ./views/week { WeekTabs }
 
 view Page() {
   <main on.keydown={key_down(event)} on.keyup={key_up(event)}>
@@ -19,9 +21,15 @@ view Page() {
         >
           <Icon name={icons.pause}/>
         </button>
+      } else {
+        <WeekTabs/>
       }
     </header>
-    if game.phase == :report { <Report/> } else { <Street/> }
+    match game.phase {
+      :briefing => <tabs.Panel id="week" class="screen"><Street/></tabs.Panel>
+      :playing | :paused => <div class="screen"><Street/></div>
+      :report => <tabs.Panel id="week" class="screen"><Report/></tabs.Panel>
+    }
     if game.phase == :paused { <PauseDialog/> }
     <tooltips.Tooltips/>
   </main>

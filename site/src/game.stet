@@ -1,4 +1,5 @@
 // The state of the game, and the clock that drives it.
+import ./logbook
 import ./rules/day { Day }
 import ./rules/shift { Shift }
 import ./rules/spacing { Spacing }
@@ -43,6 +44,7 @@ pub fn pause() {
 
 pub fn clock_off() {
   @shift.run_out()
+  logbook.record(@shift.day, @shift.current().minutes_saved())
   enter(:report)
 }
 

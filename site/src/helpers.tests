@@ -26,3 +26,17 @@ pub fn finish_monday_with_one_hold() -> BrowserTab {
   clock_off(tab)
   tab
 }
+
+// Plays as a person would, holding each bus for as long as the gauge says to.
+pub fn follow_gauge(tab: BrowserTab, seconds: Int) {
+  var is_down = false
+  for _ in 0..seconds * 2 {
+    should_hold = tab.count(css(".zones.hold")) == 1
+    if should_hold and not is_down { tab.key_down("space") }
+    if is_down and not should_hold { tab.key_up("space") }
+    is_down = should_hold
+    wait(500ms)
+  }
+
+  if is_down { tab.key_up("space") }
+}

@@ -1,4 +1,5 @@
 // The five days of the week: what happens on each, and who travels.
+import json { Json }
 import random { Rng }
 import ./platform { Passenger }
 import ./route { Stop }
@@ -15,6 +16,8 @@ pub table Day | label: Str  | title: Str             | hourly_at_each_stop: Int 
   thursday    | "Thursday"  | "Rain"                 | 40                       | 8
   friday      | "Friday"    | "Three at once"        | 36                       | 5
 }
+
+pub Day is Json
 
 pub table Cause | label: Str          | stop: Stop? {
   school        | "School’s out"      | :school

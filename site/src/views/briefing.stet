@@ -1,12 +1,19 @@
 // What the player is told before a day begins.
 import ./pause { PaceChoice }
+import ./words
 import ../game
+import ../logbook
 import ../rules/day { Day }
 import ../rules/verdict { saved_by_mabel }
 
 pub view Briefing(day: Day) {
   <section class="briefing">
-    <h2>"{day.label}: {day.title}"</h2>
+    <div class="row">
+      <h2>"{day.label}: {day.title}"</h2>
+      if logbook.best_on(day) is some(best) {
+        <span class="badge end">"Your best: {words.minutes(best)}"</span>
+      }
+    </div>
     <p>{story(day)}</p>
     <p>
       <strong>"Hold the button to keep a bus at your stop, and let go to send it on."</strong>
