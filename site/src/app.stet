@@ -2,6 +2,7 @@ import icons { Icon }
 import widgets/tabs
 import widgets/tooltips
 import ./game
+import ./sound { SoundButton }
 import ./views/pause { PauseDialog }
 import ./views/report { Report }
 import ./views/street { Street }
@@ -24,6 +25,7 @@ view Page() {
       } else {
         <WeekTabs/>
       }
+      <SoundButton/>
     </header>
     match game.phase {
       :briefing => <tabs.Panel id="week" class="screen"><Street/></tabs.Panel>

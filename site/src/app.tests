@@ -1,4 +1,5 @@
-import test_tabs { css, open_tab }
+import test_tabs { css, open_tab, wait }
+import ./helpers { is_red_at_post, start_monday }
 
 with test_tabs
 
@@ -7,4 +8,29 @@ test "the map opens with two people at each stop, and the red bus at the post" {
   expect tab.texts(css(".queue text")) == ["2", "2", "2", "2", "2", "2", "2", "2"]
   expect tab.count(css(".walker")) == 16
   expect tab.attribute(css(".map-bus.red"), "transform") == "translate(380 410)"
+}
+
+test "muting is remembered" {
+  tab = open_tab("/")
+  tab.click("Mute")
+  tab.reload()
+  expect tab.is_visible("Unmute")
+}
+
+test "the space bar holds the bus after another button has been clicked, and doesn't click it again" {
+  tab = start_monday()
+  tab.click("Unmute")
+  tab.key_down("space")
+  wait(3s)
+  expect is_red_at_post(tab)
+  tab.key_up("space")
+  wait(1s)
+  expect tab.is_visible("Mute") and not is_red_at_post(tab)
+}
+
+test "random clicks and keys never break the page" {
+  set_time_limit(2m)
+  tab = start_monday()
+  tab.run_random_steps(60)
+  expect tab.texts(css("h1")) == ["Three Buses at Once"]
 }

@@ -1,9 +1,16 @@
 import test_tabs { BrowserTab, css, open_tab, wait }
 
-// Opens Monday and starts it. The red bus is at the post, and is ready to leave in about a second.
-pub fn start_monday() -> BrowserTab {
+// Sound would need a real browser, and a low frame rate makes a long wait quick.
+pub fn open_quietly() -> BrowserTab {
   tab = open_tab("/")
   tab.set_frame_rate(4)
+  tab.click("Mute")
+  tab
+}
+
+// Opens Monday and starts it. The red bus is at the post, and is ready to leave in about a second.
+pub fn start_monday() -> BrowserTab {
+  tab = open_quietly()
   tab.click("Start the day")
   tab
 }

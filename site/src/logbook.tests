@@ -1,5 +1,5 @@
 import test_tabs { BrowserTab, css, open_tab }
-import ./helpers { clock_off, follow_gauge }
+import ./helpers { clock_off, follow_gauge, open_quietly }
 
 with test_tabs
 
@@ -9,8 +9,7 @@ fn stars_on(tab: BrowserTab, day: Day) -> Text? {
 
 test "following the gauge earns stars, which outlast a worse day and a reload" {
   set_time_limit(2m)
-  tab = open_tab("/")
-  tab.set_frame_rate(4)
+  tab = open_quietly()
   tab.click(css(".day.friday"))
   tab.click("Brisk")
   tab.click("Start the day")

@@ -1,12 +1,11 @@
-import test_tabs { css, open_tab, wait }
-import ../helpers { start_monday }
+import test_tabs { css, wait }
+import ../helpers { open_quietly, start_monday }
 
 with test_tabs
 
 test "the pace sets how fast the clock runs" {
   (pace, time) = each(("Gentle", "2:03 pm"), ("Steady", "2:05 pm"), ("Brisk", "2:10 pm"))
-  tab = open_tab("/")
-  tab.set_frame_rate(4)
+  tab = open_quietly()
   tab.click(pace)
   tab.click("Start the day")
   tab.key_down("space")
