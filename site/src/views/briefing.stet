@@ -16,8 +16,10 @@ pub view Briefing(day: Day) {
     </div>
     <p>{story(day)}</p>
     <p>
-      <strong>"Hold the button to keep a bus at your stop, and let go to send it on."</strong>
-      " Time held aboard counts as waiting. Mabel, who had this job before you, saved {saved_by_mabel(day).with_commas()} minutes."
+      <strong>
+        "Keep the buses evenly spaced. Hold the button to make one wait, and let go to send it on."
+      </strong>
+      " Time held aboard counts as waiting. Mabel, the last inspector, saved the town {saved_by_mabel(day).with_commas()} minutes. Can you?"
     </p>
     <footer>
       <button id="start" class="primary" autofocus on.click={game.play()}>"Start the day"</button>

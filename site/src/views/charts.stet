@@ -26,12 +26,7 @@ pub view PathChart(title: Str, day: Day, history: [Snapshot], holds: [Hold]) {
       aria-label="{title}: each bus’s path round the loop"
     >
       for upset in day.upsets() {
-        <rect
-          class="upset-band"
-          x={upset.from}
-          width={upset.until - upset.from}
-          height={loop_length}
-        />
+        <UpsetBand upset={upset}/>
       }
       for index, livery in Livery.all key index {
         <path
@@ -45,18 +40,21 @@ pub view PathChart(title: Str, day: Day, history: [Snapshot], holds: [Hold]) {
       }
     </svg>
     for upset in day.upsets() {
-      <span
-        class="marker"
-        style.left="{percent_of_day((upset.from + upset.until) / 2)}%"
-        style.top="{percent_down(place_of(upset))}%"
-      >
+      <span class="marker" style.left="{percent_of_day((upset.from + upset.until) / 2)}%">
         <UpsetBadge upset={upset}/>
       </span>
     }
   </Frame>
 }
 
-fn place_of(upset: Upset) -> Int { upset.cause.stop?.offset else crossing_offset }
+// A band for as long as an upset lasts, which is darker at the place where it happens.
+view UpsetBand(upset: Upset) {
+  place = plot.height_of(upset.cause.stop?.offset else crossing_offset)
+  seconds = upset.until - upset.from
+
+  <rect class="upset-band" x={upset.from} width={seconds} height={place}/>
+  <rect class="upset-place" x={upset.from} y={place - 25} width={seconds} height="50"/>
+}
 
 fn percent_down(position: Int) -> F64 { F64(plot.height_of(position)) * 100.0 / F64(loop_length) }
 

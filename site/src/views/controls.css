@@ -3,7 +3,7 @@ button.hold {
   place-content: center;
   gap: 0.15rem;
   width: 100%;
-  min-height: 5.5rem;
+  min-height: clamp(4.25rem, 9vw, 6.5rem);
   margin-bottom: 6px;
   border-radius: var(--picture-radius);
   background: var(--pine);
@@ -14,7 +14,7 @@ button.hold {
   -webkit-user-select: none;
   user-select: none;
 }
-button.hold strong { font: 700 1.6rem var(--font-heading) }
+button.hold strong { font: 700 clamp(1.3rem, 3vw, 1.7rem) / 1.2 var(--font-heading) }
 button.hold small { color: inherit; opacity: 0.85 }
 button.hold[aria-pressed="true"] { background: var(--signal); box-shadow: 0 1px 0 #7c1d12; translate: 0 5px }
 

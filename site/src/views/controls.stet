@@ -53,8 +53,8 @@ pub view Gauge(spacing: Spacing) {
       <i class="needle" style.left="{spacing.progress()}%" style.color={livery.color}></i>
     </div>
     <p class="gaps">
-      <span>"{behind.label} is {words.stops(spacing.gap_behind)} behind"</span>
-      <span>"{ahead.label} is {words.stops(spacing.gap_ahead)} ahead"</span>
+      <span>"{behind.label} is {words.gap(spacing.gap_behind)} behind"</span>
+      <span>"{ahead.label} is {words.gap(spacing.gap_ahead)} ahead"</span>
     </p>
   </div>
 }

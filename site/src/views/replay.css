@@ -13,10 +13,10 @@
 .scrubber input { flex: 1; min-width: 0 }
 
 .charts, .towns { position: relative; display: grid; grid-row: span 3; grid-template-rows: subgrid }
-.pointing-area { position: absolute; inset: 2.2rem var(--chart-right) 1.6rem var(--chart-left); cursor: crosshair; touch-action: pan-y }
+.pointing-area { position: absolute; inset: 2.8rem var(--chart-right) 1.6rem var(--chart-left); cursor: crosshair; touch-action: pan-y }
 .cursor { position: absolute; inset-block: 0; border-left: 1px dashed var(--muted-foreground) }
 
-figure { margin: 0 }
+figure { margin: 0; container-type: inline-size }
 figcaption { margin-block: 0.2rem 0.5rem }
 .readout { display: grid; place-content: center; margin: 0; text-align: center }
 .readout strong { font-size: 2rem; font-variant-numeric: tabular-nums }

@@ -1,6 +1,6 @@
 .place-name { font: 700 13px var(--font-sans); text-anchor: middle; fill: #3f5540 }
 
-@media (width < 36rem) {
+@container (width < 32rem) {
   .place-name { font-size: 20px }
 }
 

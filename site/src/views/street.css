@@ -1,7 +1,8 @@
 .street { display: grid; grid-template-columns: minmax(0, 4fr) minmax(0, 3fr); gap: 1rem 1.5rem; align-items: start }
 .desk { display: grid; grid-area: 1 / 2 / 3; gap: 1rem; align-self: stretch; align-content: space-between }
-.controls { display: grid; gap: 0.8rem }
+.controls { position: sticky; bottom: 0; display: grid; gap: 0.8rem; background: var(--background) }
 
+.map { container-type: inline-size }
 .map, .scene { position: relative; overflow: hidden; border-radius: var(--picture-radius) }
 
 .rainy :is(.map, .scene)::after {
@@ -22,9 +23,12 @@
 
 @keyframes rain { to { background-position: 0 120px } }
 
-@media (width < 52rem) {
+@media (width < 52rem) and (orientation: portrait) {
   .street { display: flex; flex-direction: column; align-items: stretch; gap: 0.6rem; width: min(100%, 34rem); margin-inline: auto }
   .desk { display: contents }
-  .before-work .map { order: 1 }
-  .controls { position: sticky; bottom: 0; gap: 0.5rem; padding-block: 0.3rem; background: var(--background) }
+
+  /* The map takes whatever height the stop and the button leave. */
+  .map { width: clamp(14rem, (100svh - 32.5rem) * 1.55, 100%); margin-inline: auto }
+  .before-work .map { order: 1; width: 100% }
+  .controls { gap: 0.5rem; padding-block: 0.3rem }
 }

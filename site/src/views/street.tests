@@ -28,9 +28,10 @@ test "the Pause button stops the clock" {
   expect tab.texts(css(".clock")) == ["2:00 pm"]
 }
 
-test "on a small phone, nothing overflows and the hold button is on the screen" {
+test "on a small phone, either way up, nothing overflows and the hold button is on the screen" {
   tab = start_monday()
-  tab.resize(360, 640)
+  (width, height) = each((360, 640), (640, 360))
+  tab.resize(width, height)
   button = tab.bounding_box(css("#hold"))
-  expect not tab.overflows_horizontally(css("html")) and button.y + button.height <= 640.0
+  expect not tab.overflows_horizontally(css("html")) and button.y + button.height <= F64(height)
 }

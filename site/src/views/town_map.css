@@ -10,7 +10,7 @@ text { font-size: 14px; font-weight: 700; text-anchor: middle; dominant-baseline
 .you path { fill: var(--ink) }
 .you.holding path { fill: var(--signal) }
 
-@media (width < 36rem) {
+@container (width < 32rem) {
   text { font-size: 19px }
   .sign { r: 16px }
 }

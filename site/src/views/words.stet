@@ -7,7 +7,11 @@ pub fn clock(seconds: Int) -> Text {
   "{first_hour + seconds / 3600}:{(seconds / 60 % 60).zero_pad(2)}"
 }
 
-pub fn stops(distance: Int) -> Text { "{(F64(distance) / F64(stop_spacing)).to_fixed(1)} stops" }
+// This goes before "ahead" or "behind".
+pub fn gap(distance: Int) -> Text {
+  stops = F64(distance) / F64(stop_spacing)
+  if stops < 0.2 { "just" } else { "{stops.to_fixed(1)} stops" }
+}
 
 pub fn minutes(count: Int) -> Text { "{count.with_commas()} min" }
 
@@ -15,5 +19,5 @@ pub fn duration(seconds: Int) -> Text { "{seconds / 60} min {(seconds % 60).zero
 
 expect duration(185) == "3 min 05 s"
 expect clock(0) == "2:00" and clock(3959) == "3:05" and clock(10800) == "5:00"
-expect stops(270) == "2.7 stops"
+expect gap(270) == "2.7 stops" and gap(0) == "just"
 expect minutes(1234) == "1,234 min"
