@@ -77,3 +77,14 @@ test "the gauge gives the gaps, and changes its advice as a hold goes on" {
   wait(5s)
   expect tab.is_visible("Red is late. Let it go!")
 }
+
+test "letting go of the space bar after pausing doesn't end the pause" {
+  tab = start_monday()
+  tab.key_down("space")
+  tab.press("p")
+  wait(2s)
+  tab.key_up("space")
+  expect tab.is_visible("Tea break")
+  tab.press("escape")
+  expect not tab.is_visible("Tea break") and tab.attribute(css("#hold"), "aria-pressed") == "false"
+}

@@ -1,4 +1,6 @@
 import test_tabs { BrowserTab, css, open_tab, wait }
+import ./rules/day { Day }
+import ./rules/town { Town }
 
 // Sound would need a real browser, and a low frame rate makes a long wait quick.
 pub fn open_quietly() -> BrowserTab {
@@ -46,4 +48,28 @@ pub fn follow_gauge(tab: BrowserTab, seconds: Int) {
   }
 
   if is_down { tab.key_up("space") }
+}
+
+pub data HeadCount { queued: Int = 0, held: Int = 0 }
+
+pub fn HeadCount.minutes(self) -> Int { (@queued + 30) / 60 + (@held + 30) / 60 }
+
+// Counts who is waiting in each second of a Monday, without the totals that the page uses. The
+// inspector signals from the start, and the first bus is ready to leave after 35 seconds.
+pub fn count_heads(signal_seconds: Int, until: Int = 10800) -> HeadCount {
+  var monday = Town(Day.monday.scenario()), count = HeadCount {}
+  for second in 0..until {
+    come = monday.platforms.sum(platform => platform.arrived)
+    at_post = [0, 1, 2].filter(index => monday.buses[index].position % 800 == 0)
+    monday.tick(second < signal_seconds)
+    count.queued += come - monday.platforms.sum(platform => platform.boarded)
+    if second < 35 or second >= signal_seconds { continue }
+    for index in at_post {
+      count.held += monday.buses[index].riders.count(
+        rider => rider.passenger.destination != :clock_tower
+      )
+    }
+  }
+
+  count
 }

@@ -4,7 +4,8 @@ import ../game { Pace }
 
 pub view PauseDialog() {
   <dialog.Dialog aria-label="Paused" on.close={game.play()}>
-    <div class="stack">
+    // A key that's still down from a hold mustn't press the button that has just got the focus.
+    <div class="stack" on.keydown={if event.repeat { event.prevent_default() }}>
       <h2>"Tea break"</h2>
       <p>
         "The clock has stopped at {words.clock(game.shift.now())}. If you clock off early, the buses finish the day without you."

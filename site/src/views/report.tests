@@ -1,24 +1,7 @@
 import test_tabs { css, wait }
-import ../helpers { clock_off, finish_monday_with_one_hold, start_monday }
-import ../rules/town { Town }
+import ../helpers { HeadCount, clock_off, count_heads, finish_monday_with_one_hold, start_monday }
 
 with test_tabs
-
-data HeadCount { queued: Int = 0, held: Int = 0 }
-
-// Counts the people who are waiting in each second of a Monday, without the totals that the page
-// uses.
-fn count_heads(signal_seconds: Int) -> HeadCount {
-  var monday = Town(Day.monday.scenario()), count = HeadCount {}
-  for second in 0..10800 {
-    come = monday.platforms.sum(platform => platform.arrived)
-    monday.tick(second < signal_seconds)
-    count.queued += come - monday.platforms.sum(platform => platform.boarded)
-    if 35 <= second < signal_seconds { count.held += monday.buses[0].riders.size }
-  }
-
-  count
-}
 
 test "the report's figures match a count of heads" {
   tab = finish_monday_with_one_hold()

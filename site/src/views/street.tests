@@ -1,5 +1,5 @@
 import test_tabs { css, wait }
-import ../helpers { open_quietly, start_monday }
+import ../helpers { count_heads, open_quietly, start_monday }
 
 with test_tabs
 
@@ -34,4 +34,13 @@ test "on a small phone, either way up, nothing overflows and the hold button is 
   tab.resize(width, height)
   button = tab.bounding_box(css("#hold"))
   expect not tab.overflows_horizontally(css("html")) and button.y + button.height <= F64(height)
+}
+
+test "the running score compares the two towns so far" {
+  tab = start_monday()
+  tab.key_down("space")
+  wait(30020ms)
+  (mine, usual) = (count_heads(960, until: 960).minutes(), count_heads(0, until: 960).minutes())
+  expect mine > usual and tab.is_visible("Lost so far")
+  expect tab.texts(css(".score strong")) == ["{mine} min", "{usual} min", "{mine - usual} min"]
 }
