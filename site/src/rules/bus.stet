@@ -15,6 +15,7 @@ pub type Rider {
   pub readonly seconds_held: Size = 0,
 }
   claim @boarded_position % loop_length == @passenger.origin.offset
+  claim @boarded_at >= @passenger.arrives_at
 
 // Time spent held aboard counts as waiting, just as time in the queue does.
 pub fn Rider.seconds_waited(self) -> Int { @seconds_queued() + @seconds_held }
@@ -68,6 +69,7 @@ pub fn Bus.let_off(edit self) {
 // Takes on the head of the queue, if the door is free and there's room.
 pub fn Bus.take_on(edit self, edit platform: Platform, now: Size) {
   proved require @position % loop_length == platform.stop.offset
+  proved require every passenger in platform.queue() { passenger.arrives_at <= now }
   spec can_board = old @door_seconds == 0 and old @riders.size < capacity
   claim if can_board and (old platform).queue().first() is some(passenger) {
     @riders == old @riders + [Rider { passenger, boarded_at: now, boarded_position: @position }]

@@ -6,6 +6,10 @@ import ./town { Town }
 pub data Waiting { queued_minutes: Int, held_minutes: Int }
 
 pub fn Waiting.new(town: Town) -> Waiting {
+  claim -60
+    <= result.minutes() * 60 - town.seconds_queued() - town.buses.sum(bus => bus.seconds_held)
+    <= 60
+
   Waiting {
     queued_minutes: to_minutes(town.seconds_queued()),
     held_minutes: to_minutes(town.seconds_held()),

@@ -45,6 +45,13 @@ pub type Town {
   }
 
 pub fn Town.new(scenario: Scenario) -> Town {
+  claim every platform in result.platforms {
+    is_permutation(
+      platform.passengers,
+      scenario.passengers.filter(passenger => passenger.origin == platform.stop),
+    )
+  }
+
   var platforms = Stop.all.map(stop => Platform(stop, scenario.passengers))
   for edit platform in platforms { platform.admit(0) }
   Town {
@@ -88,7 +95,10 @@ pub fn Town.gap_behind(self, index: BusIndex) -> Int { @gap_ahead((index + 1) % 
 pub fn Town.tick(edit self, is_signalling: Bool) {
   claim @now == old @now + 1 and @closures == old @closures
   claim every i, before in old @platforms { @platforms[i].passengers == before.passengers }
+
+  // A hold lasts for just as long as the signal does.
   claim if @is_holding { is_signalling }
+  claim if old @is_holding and is_signalling { @is_holding }
 
   claim every i, before in old @buses { counts_hold(before, @buses[i], @is_holding) }
 
