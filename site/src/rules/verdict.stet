@@ -55,14 +55,13 @@ pub fn Verdict.minutes_saved(self) -> Int {
 
 // Mabel had this stop before the player, and hers is the score to beat. She holds every bus until
 // the gauge is just past halfway, and never looks at what's coming.
-pub fn saved_by_mabel(day: Day) -> Int { mabel_scores[Int(day)] }
-
-const mabel_scores: List<Int> = Day.all.map(day => saved_by_releasing_at(day, 51))
-
-fn saved_by_releasing_at(day: Day, progress: Int) -> Int {
-  var shift = Shift(day)
-  while not shift.is_over() { shift.tick(Spacing(shift.inspected).progress() < progress) }
-  shift.current().minutes_saved()
+// Her week is too slow to play each time the page loads, so a test plays it and checks these.
+pub table saved_by_mabel(day: Day) -> Int {
+  :monday    => 5092
+  :tuesday   => 4423
+  :wednesday => 4132
+  :thursday  => 4175
+  :friday    => 5935
 }
 
 // There's a star for each third of what Mabel saved.

@@ -21,9 +21,20 @@ test "an outcome counts people who are home, held aboard and still queueing" {
   }
 }
 
+fn saved_by_releasing_at(day: Day, progress: Int) -> Int {
+  var shift = Shift(day)
+  while not shift.is_over() { shift.tick(Spacing(shift.inspected).progress() < progress) }
+  shift.current().minutes_saved()
+}
+
+test "Mabel really earns her scores" {
+  day = each(Day.all)
+  expect saved_by_releasing_at(day, 51) == saved_by_mabel(day)
+}
+
 test "on every day, following the gauge earns a star and Mabel can be beaten" {
   day = each(Day.all)
-  scores = [51, 56, 58, 60].map(progress => saved_by_releasing_at(day, progress))
+  scores = [50, 51, 56, 58, 60].map(progress => saved_by_releasing_at(day, progress))
   expect scores.all(score => stars(score, saved_by_mabel(day)) >= 1)
   expect scores.any(score => score > saved_by_mabel(day))
 }
