@@ -3,7 +3,7 @@
 @palette { color: #1f5c50; gray: warm }
 
 :root {
-  --background: #f7f1e3;
+  --paper: #f7f1e3;
   --font-heading: Rockwell, "Roboto Slab", Georgia, "DejaVu Serif", serif;
   --picture-radius: 14px;
   --gain: #1c7448;
@@ -16,8 +16,10 @@
 }
 
 @media (prefers-color-scheme: dark) {
-  :root { --background: #191d1c; --gain: #6fcf9b; --loss: #ff8f7d }
+  :root { --paper: #191d1c; --gain: #6fcf9b; --loss: #ff8f7d }
 }
+
+html, body { background: var(--paper) }
 
 .gain { color: var(--gain) }
 .loss { color: var(--loss) }

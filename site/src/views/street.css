@@ -1,6 +1,6 @@
 .street { display: grid; grid-template-columns: minmax(0, 4fr) minmax(0, 3fr); gap: 1rem 1.5rem; align-items: start }
 .desk { display: grid; grid-area: 1 / 2 / 3; gap: 1rem; align-self: stretch; align-content: space-between }
-.controls { position: sticky; bottom: 0; display: grid; gap: 0.8rem; background: var(--background) }
+.controls { position: sticky; bottom: 0; display: grid; gap: 0.8rem; background: var(--paper) }
 
 .map { container-type: inline-size }
 .map, .scene { position: relative; overflow: hidden; border-radius: var(--picture-radius) }
