@@ -44,3 +44,16 @@ test "the running score compares the two towns so far" {
   expect mine > usual and tab.is_visible("Lost so far")
   expect tab.texts(css(".score strong")) == ["{mine} min", "{usual} min", "{mine - usual} min"]
 }
+
+test "the dials, the needle and the timeline are drawn from the day's figures" {
+  tab = open_quietly()
+  tab.click(css(".day.friday"))
+
+  // Friday's yellow bus starts 740 steps of 800 round, and its second bell is halfway through.
+  expect tab.count(css(`.total circle[transform="rotate(-333)"]`)) == 2
+  expect tab.count(css(`.upset[style="left: 50%;"] [aria-label="School’s out at 3:30"]`)) == 1
+  tab.click("Start the day")
+  expect tab.texts(css(".gaps span")) == ["Blue is 0.3 stops behind", "Yellow is 7.4 stops ahead"]
+  expect tab.attribute(css(".needle"), "style")?.contains("left: {100 * 740 / (740 + 200)}%")
+    == true
+}
