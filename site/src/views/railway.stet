@@ -48,6 +48,7 @@ view Train(passing: Upset, time: Int) {
     y = front + wagon * wagon_length
     if y > tunnel_y { continue }
     <rect
+      class.engine={wagon == 0}
       x="-9"
       y={y}
       width="18"

@@ -19,6 +19,10 @@ test "the crossing closes for the train that the news promised" {
   tab.key_down("space")
   wait(24s)
   expect tab.is_visible("The crossing is shut!") and tab.count(css(".barrier.closed")) == 1
+
+  // By second 840 the engine has gone half of its 410 pixels from the tunnel.
+  wait(2270ms)
+  expect tab.attribute(css(".engine"), "y") == "{186 - 205}"
 }
 
 test "the Pause button stops the clock" {
