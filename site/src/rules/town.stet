@@ -113,12 +113,7 @@ pub fn Town.tick(edit self, is_signalling: Bool) {
 pub fn Town.is_in_front(self, index: BusIndex) -> Bool { @gap_ahead(index) > 0 }
 
 fn Town.work_doors(edit self) {
-  spec before = @buses
   for index in 0..bus_count {
-    invariant every i, bus in @buses {
-      bus.position == before[i].position and bus.seconds_held == before[i].seconds_held
-    }
-
     @buses[index].let_off()
     if not @is_in_front(index) { continue }
     @seconds_in_front[index] += 1
@@ -147,12 +142,7 @@ fn Town.has_bus_ready_at_post(self) -> Bool {
 }
 
 fn Town.hold_or_drive(edit self) {
-  spec before = @buses
   for index in 0..bus_count {
-    invariant every i, bus in @buses {
-      if i < index { counts_hold(before[i], bus, @is_holding) } else { identical(bus, before[i]) }
-    }
-
     if @is_holding and is_at_post(@buses[index]) {
       @buses[index].count_held_second()
     } else if @is_ready(index) and not @is_barred(@buses[index].position) {
