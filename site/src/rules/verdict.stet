@@ -69,7 +69,9 @@ pub fn stars(minutes_saved: Int, mabel_minutes: Int) -> Stars {
   claim if minutes_saved <= 0 {
     result == 0
   } else {
-    (result == 3) == (minutes_saved >= mabel_minutes)
+    every star in 1..=3 {
+      (result >= star) == (3 * minutes_saved >= star * mabel_minutes)
+    }
   }
 
   if minutes_saved <= 0 { return 0 }

@@ -45,3 +45,6 @@ test "holding far too long costs more than it saves" {
 
 expect [-5, 0, 99, 100, 199, 200, 299, 300].map(saved => Int(stars(saved, 300)))
   == [0, 0, 0, 1, 1, 2, 2, 3]
+
+// A third of 100 is more than 33.
+expect [33, 34, 66, 67, 99, 100, 500].map(saved => Int(stars(saved, 100))) == [0, 1, 1, 2, 2, 3, 3]
