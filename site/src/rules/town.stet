@@ -17,9 +17,10 @@ pub data Closure { from: Size, until: Size }
 
 pub fn Closure.covers(self, time: Int) -> Bool { @from <= time < @until }
 
-// All that happens to the buses from outside. `starts` has their positions, with the leader first.
+// All that happens to the buses from outside. `starts` has their positions, with the leader first
+// and the last at most a lap behind.
 pub data Scenario { passengers: List<Passenger>, closures: List<Closure>, starts: List<Size> }
-  where starts.size == bus_count
+  where starts.size == bus_count and starts[0] >= starts[1] >= starts[2] >= starts[0] - loop_length
 
 pub type Town {
   pub readonly now: Size = 0,
@@ -32,6 +33,11 @@ pub type Town {
   pub readonly is_holding: Bool = false,
 }
   claim @buses.size == bus_count and @seconds_in_front.size == bus_count
+  // No bus ever overtakes another, and that includes the first coming round behind the last.
+  claim @buses[0].position
+    >= @buses[1].position
+    >= @buses[2].position
+    >= @buses[0].position - loop_length
   claim @platforms.size == stop_count
   claim every i, platform in @platforms { Int(platform.stop) == i }
   // Everyone who has left a queue is on a bus or has finished their trip.

@@ -55,6 +55,16 @@ test "buses pile up at a closed crossing, and leave it in order" {
   expect positions(town) == [501, 500, 500]
 }
 
+test "the first bus waits behind the last when it has come round a whole lap" {
+  var town = town_of([], [790, 400, 0])
+  run(edit town, 60, is_signalling: true)
+  expect positions(town) == [800, 454, 0]
+  run(edit town, 1 + 35)
+  expect positions(town) == [800, 490, 36]
+  run(edit town, 1)
+  expect positions(town) == [801, 491, 37]
+}
+
 data Party { minute: u8, origin: Stop, stops: u8, size: u8 }
 
 fn everyone_in(parties: [Party]) -> List<Passenger> {
@@ -68,12 +78,22 @@ fn all_riders(town: Town) -> List<Rider> {
   town.buses.flat_map(bus => bus.riders + bus.trips.map(trip => trip.rider))
 }
 
+// A bus starts at a stop, or just short of one. Buses often share a place, or are a whole lap
+// apart.
+data Start { stop: u8, is_short: Bool }
+
+fn starts_from(drawn: [Start]) -> List<Size> {
+  places = drawn.map(start => Size(max(Int(start.stop % 9) * 100 - Int(start.is_short), 0)))
+  places.sorted().reversed()
+}
+
 test "whatever the inspector does, people board in order and all their waiting counts" (
   parties: [Party; 6],
+  drawn_starts: [Start; 3],
   spells: [u8; 12],
 ) {
-  var town =
-    town_of(everyone_in(parties), [800, 700, 300], closures: [Closure { from: 200, until: 500 }])
+  starts = if each(true, false) { [800, 700, 300] } else { starts_from(drawn_starts) }
+  var town = town_of(everyone_in(parties), starts, closures: [Closure { from: 200, until: 500 }])
 
   // This counts heads every second, where the town subtracts one time from another.
   var queued = 0
@@ -82,9 +102,8 @@ test "whatever the inspector does, people board in order and all their waiting c
       come = town.platforms.sum(platform => platform.arrived)
       town.tick(i % 3 == 0)
       queued += come - town.buses.sum(bus => bus.riders.size + bus.trips.size)
+      expect [0, 1, 2].all(index => town.gap_ahead(index) >= 0)
     }
-
-    expect [0, 1, 2].all(index => town.gap_ahead(index) >= 0)
   }
 
   riders = all_riders(town)
