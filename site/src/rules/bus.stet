@@ -52,11 +52,19 @@ pub type Bus {
 
 pub fn Bus.new(position: Size) -> Bus { Bus { position } }
 
+// How many people with just this time and these stops are on the bus, or have got off it.
+pub spec fn Bus.times_carried(self, person: Passenger) -> Int {
+  opaque
+  @riders.count(rider => rider.passenger == person)
+    + @trips.count(trip => trip.rider.passenger == person)
+}
+
 // Runs one second at the door, which one person uses at a time. People get off before others get
 // on.
 pub fn Bus.let_off(edit self) {
   claim @position == old @position and @seconds_held == old @seconds_held
   claim @riders.size + @trips.size == old @riders.size + old @trips.size
+  claim every person: Passenger { @times_carried(person) == (old self).times_carried(person) }
 
   if @door_seconds > 0 { @door_seconds -= 1 }
   if @door_seconds > 0 { return }
@@ -76,6 +84,11 @@ pub fn Bus.take_on(edit self, edit platform: Platform, now: Size) {
       and platform.boarded == (old platform).boarded + 1
   } else {
     identical(self, old self) and identical(platform, old platform)
+  }
+
+  claim every person: Passenger {
+    @times_carried(person) - (old self).times_carried(person)
+      == platform.times_boarded(person) - (old platform).times_boarded(person)
   }
 
   if @door_seconds > 0 or @riders.size == capacity { return }
@@ -105,6 +118,7 @@ pub fn Bus.seconds_queued(self) -> Int {
 pub fn Bus.count_held_second(edit self) {
   claim @seconds_held == old @seconds_held + @staying_count()
   claim @position == old @position and @trips == old @trips and @riders.size == old @riders.size
+  claim every person: Passenger { @times_carried(person) == (old self).times_carried(person) }
   claim every seat, before in old @riders {
     @riders[seat].seconds_waited()
       == before.seconds_waited() + (if before.gets_off_at(@position) { 0 } else { 1 })

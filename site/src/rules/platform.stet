@@ -22,6 +22,13 @@ pub type Platform {
 
 pub fn Platform.new(stop: Stop, everyone: [Passenger]) -> Platform {
   claim is_permutation(result.passengers, everyone.filter(passenger => passenger.origin == stop))
+
+  // People who come in the same second keep their order.
+  claim keeps_ties(
+    result.passengers,
+    everyone.filter(passenger => passenger.origin == stop),
+    (a, b) => a.arrives_at < b.arrives_at,
+  )
   claim result.stop == stop and result.boarded == 0 and result.arrived == 0
 
   locals = everyone.filter(passenger => passenger.origin == stop)
@@ -31,6 +38,12 @@ pub fn Platform.new(stop: Stop, everyone: [Passenger]) -> Platform {
 pub fn Platform.queue(self) -> [Passenger] { @passengers[@boarded..@arrived] }
 
 pub fn Platform.queue_size(self) -> Size { @arrived - @boarded }
+
+// Two people can have the same time and the same stops, so this may be more than one.
+pub spec fn Platform.times_boarded(self, person: Passenger) -> Int {
+  opaque
+  @passengers[..@boarded].count(other => other == person)
+}
 
 // Adds everyone whose time has come to the queue.
 pub fn Platform.admit(edit self, now: Size) {

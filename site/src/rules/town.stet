@@ -43,6 +43,11 @@ pub type Town {
   // Everyone who has left a queue is on a bus or has finished their trip.
   claim @platforms.sum(platform => Int(platform.boarded))
     == @buses.sum(bus => Int(bus.riders.size) + bus.trips.size)
+  // They're the very same people, with their own times and stops, and none is lost or doubled.
+  claim every person: Passenger {
+    @platforms.sum(platform => platform.times_boarded(person))
+      == @buses.sum(bus => bus.times_carried(person))
+  }
   // People come at their own times, whatever the buses do.
   claim every platform in @platforms {
     every i, passenger in platform.passengers {
@@ -119,13 +124,15 @@ pub fn Town.tick(edit self, is_signalling: Bool) {
 pub fn Town.is_in_front(self, index: BusIndex) -> Bool { @gap_ahead(index) > 0 }
 
 fn Town.work_doors(edit self) {
-  for index in 0..bus_count {
-    @buses[index].let_off()
-    if not @is_in_front(index) { continue }
-    @seconds_in_front[index] += 1
-    if stop_at(@buses[index].position) is some(stop) {
-      @buses[index].take_on(edit @platforms[Int(stop)], @now)
-    }
+  for index in 0..bus_count { @work_door(index) }
+}
+
+fn Town.work_door(edit self, index: BusIndex) {
+  @buses[index].let_off()
+  if not @is_in_front(index) { return }
+  @seconds_in_front[index] += 1
+  if stop_at(@buses[index].position) is some(stop) {
+    @buses[index].take_on(edit @platforms[Int(stop)], @now)
   }
 }
 
