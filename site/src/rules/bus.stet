@@ -2,6 +2,8 @@
 import ./platform { Passenger, Platform }
 import ./route { loop_length }
 
+part riding
+
 pub const capacity = 30
 
 const seconds_to_board = 9
@@ -46,18 +48,11 @@ pub type Bus {
 }
   claim @seconds_held
     == @riders.sum(rider => rider.seconds_held) + @trips.sum(trip => trip.rider.seconds_held)
-  claim @riders.size <= capacity
+  claim @riders.size <= 30
   // Nobody is carried past their stop.
   claim every rider in @riders { rider.boarded_position <= @position <= rider.exit_position() }
 
 pub fn Bus.new(position: Size) -> Bus { Bus { position } }
-
-// How many people with just this time and these stops are on the bus, or have got off it.
-pub spec fn Bus.times_carried(self, person: Passenger) -> Int {
-  opaque
-  @riders.count(rider => rider.passenger == person)
-    + @trips.count(trip => trip.rider.passenger == person)
-}
 
 // Runs one second at the door, which one person uses at a time. People get off before others get
 // on.
@@ -65,6 +60,8 @@ pub fn Bus.let_off(edit self) {
   claim @position == old @position and @seconds_held == old @seconds_held
   claim @riders.size + @trips.size == old @riders.size + old @trips.size
   claim every person: Passenger { @times_carried(person) == (old self).times_carried(person) }
+  claim @riders == (old self).remaining_riders() and keeps_trips(old self, self)
+  claim (@door_seconds == 0) == (old self).has_free_door()
 
   if @door_seconds > 0 { @door_seconds -= 1 }
   if @door_seconds > 0 { return }
@@ -116,6 +113,7 @@ pub fn Bus.seconds_queued(self) -> Int {
 }
 
 pub fn Bus.count_held_second(edit self) {
+  claim adds_held_second(old self, self, true)
   claim @seconds_held == old @seconds_held + @staying_count()
   claim @position == old @position and @trips == old @trips and @riders.size == old @riders.size
   claim every person: Passenger { @times_carried(person) == (old self).times_carried(person) }

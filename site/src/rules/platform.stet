@@ -48,6 +48,7 @@ pub spec fn Platform.times_boarded(self, person: Passenger) -> Int {
 // Adds everyone whose time has come to the queue.
 pub fn Platform.admit(edit self, now: Size) {
   claim @passengers == old @passengers and @boarded == old @boarded and @arrived >= old @arrived
+  claim every person: Passenger { @times_boarded(person) == (old self).times_boarded(person) }
   claim every i in (old @arrived)..@passengers.size {
     (i < @arrived) == (@passengers[i].arrives_at <= now)
   }

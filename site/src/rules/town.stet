@@ -1,7 +1,9 @@
 // The whole loop, run one second at a time.
-import ./bus { Bus }
+import ./bus { Bus, adds_held_second, keeps_riders, keeps_trips }
 import ./platform { Passenger, Platform }
 import ./route { Stop, crossing_offset, loop_length, post, stop_at, stop_count }
+
+part second, proofs/town
 
 pub const bus_count = 3
 
@@ -113,9 +115,32 @@ pub fn Town.tick(edit self, is_signalling: Bool) {
 
   claim every i, before in old @buses { counts_hold(before, @buses[i], @is_holding) }
 
+  // Who is on each bus afterward, with each one's own times, and who has left each queue.
+  claim every i in 0..bus_count { keeps_people(old self, i, @buses[i], @is_holding) }
+  claim every stop: Stop {
+    @platforms[Int(stop)].boarded
+      == old @platforms[Int(stop)].boarded
+        + Int(any i in 0..bus_count { (old self).picks_up(i, stop) })
+  }
+
   @work_doors()
   @is_holding = is_signalling and (@is_holding or @has_bus_ready_at_post())
-  @hold_or_drive()
+  spec between = self
+  @move_buses()
+  prove every i in 0..bus_count { keeps_people(old self, i, @buses[i], @is_holding) } by {
+    halves_make_a_second(old self, i, between.buses[i], @buses[i], @is_holding)
+  }
+
+  @advance_clock()
+}
+
+fn Town.advance_clock(edit self) {
+  claim identical(@buses, old @buses) and @seconds_in_front == old @seconds_in_front
+  claim @now == old @now + 1 and @closures == old @closures and @is_holding == old @is_holding
+  claim every i, before in old @platforms {
+    @platforms[i].passengers == before.passengers and @platforms[i].boarded == before.boarded
+  }
+
   @now += 1
   for edit platform in @platforms { platform.admit(@now) }
 }
@@ -124,10 +149,27 @@ pub fn Town.tick(edit self, is_signalling: Bool) {
 pub fn Town.is_in_front(self, index: BusIndex) -> Bool { @gap_ahead(index) > 0 }
 
 fn Town.work_doors(edit self) {
-  for index in 0..bus_count { @work_door(index) }
+  claim has_same_setting(old self, self) and has_picked_up(old self, self, bus_count)
+  claim every i in 0..bus_count { has_worked_door(old self, i, @buses[i]) }
+
+  for index in 0..bus_count {
+    invariant has_same_setting(old self, self) and has_picked_up(old self, self, index)
+    invariant every i in 0..index { has_worked_door(old self, i, @buses[i]) }
+    invariant every i in index..bus_count { identical(@buses[i], old @buses[i]) }
+
+    proof finds_queue_untouched(old self, self, index)
+    @work_door(index)
+  }
 }
 
 fn Town.work_door(edit self, index: BusIndex) {
+  claim has_same_setting(old self, self) and has_worked_door(old self, index, @buses[index])
+  claim every i in 0..bus_count { i == index or identical(@buses[i], old @buses[i]) }
+  claim every stop: Stop {
+    @platforms[Int(stop)].boarded
+      == old @platforms[Int(stop)].boarded + Int((old self).picks_up(index, stop))
+  }
+
   @buses[index].let_off()
   if not @is_in_front(index) { return }
   @seconds_in_front[index] += 1
@@ -154,14 +196,28 @@ fn Town.has_bus_ready_at_post(self) -> Bool {
   false
 }
 
-fn Town.hold_or_drive(edit self) {
+fn Town.move_buses(edit self) {
+  claim identical(@platforms, old @platforms) and @closures == old @closures
+  claim @now == old @now and @is_holding == old @is_holding
+  claim every i in 0..bus_count { has_moved_on(old self, i, @buses[i]) }
+
   for index in 0..bus_count {
-    if @is_holding and is_at_post(@buses[index]) {
-      @buses[index].count_held_second()
-    } else if @is_ready(index) and not @is_barred(@buses[index].position) {
-      @buses[index].drive()
-      @seconds_in_front[index] = 0
-    }
+    invariant every i in 0..index { has_moved_on(old self, i, @buses[i]) }
+    invariant every i in index..bus_count { identical(@buses[i], old @buses[i]) }
+
+    @hold_or_drive(index)
+  }
+}
+
+fn Town.hold_or_drive(edit self, index: BusIndex) {
+  claim has_moved_on(old self, index, @buses[index])
+  claim every i in 0..bus_count { i == index or identical(@buses[i], old @buses[i]) }
+
+  if @is_holding and is_at_post(@buses[index]) {
+    @buses[index].count_held_second()
+  } else if @is_ready(index) and not @is_barred(@buses[index].position) {
+    @buses[index].drive()
+    @seconds_in_front[index] = 0
   }
 }
 
