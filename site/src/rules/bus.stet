@@ -62,6 +62,7 @@ pub fn Bus.let_off(edit self) {
   claim every person: Passenger { @times_carried(person) == (old self).times_carried(person) }
   claim @riders == (old self).remaining_riders() and keeps_trips(old self, self)
   claim (@door_seconds == 0) == (old self).has_free_door()
+  claim @door_seconds > 0 or @has_free_door()
 
   if @door_seconds > 0 { @door_seconds -= 1 }
   if @door_seconds > 0 { return }
@@ -95,6 +96,8 @@ pub fn Bus.take_on(edit self, edit platform: Platform, now: Size) {
 }
 
 pub fn Bus.can_leave(self) -> Bool {
+  claim result == (@door_seconds == 0 and @has_free_door())
+
   @door_seconds == 0 and not @riders.any(rider => rider.gets_off_at(@position))
 }
 

@@ -38,3 +38,48 @@ spec fn keeps_people(before: Town, index: BusIndex, after: Bus, is_holding: Bool
   keeps_riders(before.buses[index], after, before.boarder(index), before.now, is_held)
     and keeps_trips(before.buses[index], after)
 }
+
+// The bus has nobody to let on or off, and has stayed long enough.
+spec fn Town.is_due_out(self, index: BusIndex) -> Bool {
+  bus = @buses[index]
+  stay = if @is_at(index, post) { 35 } else if stop_at(bus.position) is none { 0 } else { 6 }
+  @is_first_in_line(index)
+    and bus.has_free_door()
+    and @boarder(index) is none
+    and @seconds_in_front[index] >= stay
+}
+
+spec fn Town.has_bus_due_out_of_post(self) -> Bool {
+  any i in 0..bus_count { @is_at(i, post) and @is_due_out(i) }
+}
+
+spec fn Town.faces_train(self, index: BusIndex) -> Bool {
+  @buses[index].position % loop_length == crossing_offset
+    and any closure in @closures { closure.from <= @now < closure.until }
+}
+
+// Nothing but a train or the inspector keeps a bus that's due out.
+spec fn Town.drives(self, index: BusIndex, is_signalling: Bool) -> Bool {
+  @is_due_out(index) and not @faces_train(index) and not (is_signalling and @is_at(index, post))
+}
+
+// A stay is counted from nothing at each new place, and only while the bus is first in line.
+spec fn moves(before: Town, after: Town, index: BusIndex, is_signalling: Bool) -> Bool {
+  if before.drives(index, is_signalling) {
+    after.buses[index].position == before.buses[index].position + 1
+      and after.seconds_in_front[index] == 0
+  } else {
+    after.buses[index].position == before.buses[index].position
+      and after.seconds_in_front[index]
+        == before.seconds_in_front[index] + Int(before.is_first_in_line(index))
+  }
+}
+
+spec fn strands_someone(before: Bus, after: Bus, platform: Platform, now: Int) -> Bool {
+  before.position % loop_length == platform.stop.offset
+    and after.position != before.position
+    and after.riders.size < 30
+    and any i in platform.boarded..platform.passengers.size {
+      platform.passengers[i].arrives_at <= now
+    }
+}

@@ -40,6 +40,11 @@ pub type Town {
     >= @buses[1].position
     >= @buses[2].position
     >= @buses[0].position - loop_length
+  // A bus's stay doesn't begin while it's behind another.
+  claim @buses[0].position < @buses[2].position + loop_length or @seconds_in_front[0] == 0
+  claim every i in 1..bus_count {
+    @buses[i].position < @buses[i - 1].position or @seconds_in_front[i] == 0
+  }
   claim @platforms.size == stop_count
   claim every i, platform in @platforms { Int(platform.stop) == i }
   // Everyone who has left a queue is on a bus or has finished their trip.
@@ -58,6 +63,14 @@ pub type Town {
   }
 
 pub fn Town.new(scenario: Scenario) -> Town {
+  claim result.now == 0 and result.closures == scenario.closures and not result.is_holding
+  claim every i, bus in result.buses {
+    bus.position == scenario.starts[i]
+      and bus.riders.is_empty()
+      and bus.trips.is_empty()
+      and result.seconds_in_front[i] == 0
+  }
+
   claim every platform in result.platforms {
     is_permutation(
       platform.passengers,
@@ -113,6 +126,19 @@ pub fn Town.tick(edit self, is_signalling: Bool) {
   claim if @is_holding { is_signalling }
   claim if old @is_holding and is_signalling { @is_holding }
 
+  // It begins in just the second when a bus would otherwise have left the post.
+  claim if not old @is_holding {
+    @is_holding == (is_signalling and (old self).has_bus_due_out_of_post())
+  }
+
+  claim every i in 0..bus_count { moves(old self, self, i, is_signalling) }
+
+  // No bus passes a closed crossing, or leaves the post in under 35 seconds.
+  claim every i in 0..bus_count {
+    is_early = (old self).is_at(i, post) and old @seconds_in_front[i] < 35
+    if is_early or (old self).faces_train(i) { @buses[i].position == old @buses[i].position }
+  }
+
   claim every i, before in old @buses { counts_hold(before, @buses[i], @is_holding) }
 
   // Who is on each bus afterward, with each one's own times, and who has left each queue.
@@ -123,15 +149,29 @@ pub fn Town.tick(edit self, is_signalling: Bool) {
         + Int(any i in 0..bus_count { (old self).picks_up(i, stop) })
   }
 
+  // A bus that has room never drives away from someone who has come to its stop.
+  claim every i, before in old @buses {
+    every platform in @platforms { not strands_someone(before, @buses[i], platform, old @now) }
+  }
+
   @work_doors()
+  prove every i in 0..bus_count { @may_go(i) == (old self).is_due_out(i) } by {
+    may_go_if_due_out(old self, self, i)
+  }
+
   @is_holding = is_signalling and (@is_holding or @has_bus_ready_at_post())
   spec between = self
   @move_buses()
   prove every i in 0..bus_count { keeps_people(old self, i, @buses[i], @is_holding) } by {
-    halves_make_a_second(old self, i, between.buses[i], @buses[i], @is_holding)
+    halves_make_a_second(old self, between, i, @buses[i], @is_holding)
   }
 
   @advance_clock()
+  prove every i, before in old @buses {
+    every platform in @platforms { not strands_someone(before, @buses[i], platform, old @now) }
+  } by {
+    strands_nobody(old self, i, @buses[i], platform, @is_holding)
+  }
 }
 
 fn Town.advance_clock(edit self) {
@@ -150,12 +190,12 @@ pub fn Town.is_in_front(self, index: BusIndex) -> Bool { @gap_ahead(index) > 0 }
 
 fn Town.work_doors(edit self) {
   claim has_same_setting(old self, self) and has_picked_up(old self, self, bus_count)
-  claim every i in 0..bus_count { has_worked_door(old self, i, @buses[i]) }
+  claim every i in 0..bus_count { has_worked_door(old self, self, i) }
 
   for index in 0..bus_count {
     invariant has_same_setting(old self, self) and has_picked_up(old self, self, index)
-    invariant every i in 0..index { has_worked_door(old self, i, @buses[i]) }
-    invariant every i in index..bus_count { identical(@buses[i], old @buses[i]) }
+    invariant every i in 0..index { has_worked_door(old self, self, i) }
+    invariant every i in index..bus_count { is_untouched(old self, self, i) }
 
     proof finds_queue_untouched(old self, self, index)
     @work_door(index)
@@ -163,8 +203,8 @@ fn Town.work_doors(edit self) {
 }
 
 fn Town.work_door(edit self, index: BusIndex) {
-  claim has_same_setting(old self, self) and has_worked_door(old self, index, @buses[index])
-  claim every i in 0..bus_count { i == index or identical(@buses[i], old @buses[i]) }
+  claim has_same_setting(old self, self) and has_worked_door(old self, self, index)
+  claim every i in 0..bus_count { i == index or is_untouched(old self, self, i) }
   claim every stop: Stop {
     @platforms[Int(stop)].boarded
       == old @platforms[Int(stop)].boarded + Int((old self).picks_up(index, stop))
@@ -179,6 +219,8 @@ fn Town.work_door(edit self, index: BusIndex) {
 }
 
 fn Town.is_ready(self, index: BusIndex) -> Bool {
+  claim result == @may_go(index)
+
   bus = @buses[index]
   @is_in_front(index) and bus.can_leave() and @seconds_in_front[index] > least_stay(bus.position)
 }
@@ -189,6 +231,8 @@ fn least_stay(position: Size) -> Int {
 }
 
 fn Town.has_bus_ready_at_post(self) -> Bool {
+  claim result == any i in 0..bus_count { @is_at(i, post) and @may_go(i) }
+
   for index in 0..bus_count {
     if is_at_post(@buses[index]) and @is_ready(index) { return true }
   }
@@ -199,19 +243,19 @@ fn Town.has_bus_ready_at_post(self) -> Bool {
 fn Town.move_buses(edit self) {
   claim identical(@platforms, old @platforms) and @closures == old @closures
   claim @now == old @now and @is_holding == old @is_holding
-  claim every i in 0..bus_count { has_moved_on(old self, i, @buses[i]) }
+  claim every i in 0..bus_count { has_moved_on(old self, self, i) }
 
   for index in 0..bus_count {
-    invariant every i in 0..index { has_moved_on(old self, i, @buses[i]) }
-    invariant every i in index..bus_count { identical(@buses[i], old @buses[i]) }
+    invariant every i in 0..index { has_moved_on(old self, self, i) }
+    invariant every i in index..bus_count { is_untouched(old self, self, i) }
 
     @hold_or_drive(index)
   }
 }
 
 fn Town.hold_or_drive(edit self, index: BusIndex) {
-  claim has_moved_on(old self, index, @buses[index])
-  claim every i in 0..bus_count { i == index or identical(@buses[i], old @buses[i]) }
+  claim has_moved_on(old self, self, index)
+  claim every i in 0..bus_count { i == index or is_untouched(old self, self, i) }
 
   if @is_holding and is_at_post(@buses[index]) {
     @buses[index].count_held_second()

@@ -28,6 +28,35 @@ test "a hold counts only from when the bus would have left, and release sends it
   expect town.buses[0].position == 801 and town.seconds_held() == 2 * 60
 }
 
+test "a hold doesn't begin until a long queue has boarded" {
+  var town = town_of(List.filled(6, person(0, :clock_tower, :park)), [800, 450, 150])
+  run(edit town, 6 * 9, is_signalling: true)
+  expect not town.is_holding and town.seconds_held() == 0
+  run(edit town, 1, is_signalling: true)
+  expect town.is_holding and town.seconds_held() == 6
+}
+
+test "each bus of a bunch stays its own 35 seconds at the post" {
+  var town = town_of([], [790, 790, 790]), departures = List<Int>()
+  for second in 0..150 {
+    before = positions(town)
+    town.tick(false)
+    for index, position in positions(town) {
+      if before[index] == 800 and position == 801 { departures.push(second) }
+    }
+  }
+
+  // It takes a second for one to pull out of the next one's way.
+  expect departures == [10 + 35, 10 + 35 + 36, 10 + 35 + 36 + 36]
+}
+
+test "a bus waits for someone who comes just as it's due out, but not a second later" {
+  (arrives_at, aboard) = each((35, 1), (36, 0))
+  var town = town_of([person(arrives_at, :clock_tower, :park)], [800, 450, 150])
+  run(edit town, 60)
+  expect town.buses[0].riders.size == aboard
+}
+
 test "someone who boards a held bus goes on waiting" {
   var town = town_of([person(50, :clock_tower, :park)], [800, 450, 150])
   run(edit town, 80, is_signalling: true)
@@ -53,6 +82,14 @@ test "buses pile up at a closed crossing, and leave it in order" {
   expect positions(town) == [422, 422, 422]
   run(edit town, 85)
   expect positions(town) == [501, 500, 500]
+}
+
+test "the crossing stops a bus from the first second of a closure, and not after its last" {
+  // The bus reaches the crossing after 10 seconds.
+  (from, until, seconds_lost) = each((11, 20, 0), (10, 20, 10), (0, 11, 1), (0, 10, 0))
+  var town = town_of([], [412, 250, 50], closures: [Closure { from, until }])
+  run(edit town, 30)
+  expect town.buses[0].position == 412 + 30 - seconds_lost
 }
 
 test "the first bus waits behind the last when it has come round a whole lap" {

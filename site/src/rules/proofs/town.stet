@@ -13,12 +13,20 @@ spec fn has_same_setting(before: Town, after: Town) -> Bool {
     }
 }
 
-spec fn has_worked_door(before: Town, index: BusIndex, after: Bus) -> Bool {
-  keeps_riders(before.buses[index], after, before.boarder(index), before.now, false)
-    and keeps_trips(before.buses[index], after)
-    and after.seconds_held == before.buses[index].seconds_held
-    and (after.door_seconds == 0)
-      == (before.buses[index].has_free_door() and before.boarder(index) is none)
+spec fn is_untouched(before: Town, after: Town, index: BusIndex) -> Bool {
+  identical(after.buses[index], before.buses[index])
+    and after.seconds_in_front[index] == before.seconds_in_front[index]
+}
+
+spec fn has_worked_door(before: Town, after: Town, index: BusIndex) -> Bool {
+  (was, bus) = (before.buses[index], after.buses[index])
+  keeps_riders(was, bus, before.boarder(index), before.now, false)
+    and keeps_trips(was, bus)
+    and bus.seconds_held == was.seconds_held
+    and (bus.door_seconds == 0) == (was.has_free_door() and before.boarder(index) is none)
+    and (bus.door_seconds > 0 or bus.has_free_door())
+    and after.seconds_in_front[index]
+      == before.seconds_in_front[index] + Int(before.is_first_in_line(index))
 }
 
 // The queues have lost just those whom the first `done` buses picked up.
@@ -35,35 +43,66 @@ spec fn has_picked_up(before: Town, after: Town, done: Int) -> Bool {
 // Only one bus is first in line at a stop, so it finds the queue as it was when the second began.
 proof fn finds_queue_untouched(before: Town, after: Town, index: BusIndex) {
   require has_same_setting(before, after), has_picked_up(before, after, index)
-  require identical(after.buses[index], before.buses[index])
+  require is_untouched(before, after, index)
   claim every stop: Stop { after.picks_up(index, stop) == before.picks_up(index, stop) }
   claim after.boarder(index) == before.boarder(index)
 }
 
-spec fn has_moved_on(before: Town, index: BusIndex, after: Bus) -> Bool {
-  counts_hold(before.buses[index], after, before.is_holding)
-    and adds_held_second(
-      before.buses[index],
-      after,
-      before.is_holding and before.is_at(index, post),
-    )
+// This is what being due out looks like once the doors have been worked.
+spec fn Town.may_go(self, index: BusIndex) -> Bool {
+  bus = @buses[index]
+  bus.door_seconds == 0
+    and bus.has_free_door()
+    and @seconds_in_front[index] > least_stay(bus.position)
+}
+
+proof fn may_go_if_due_out(before: Town, between: Town, index: BusIndex) {
+  require has_same_setting(before, between), has_worked_door(before, between, index)
+  claim between.may_go(index) == before.is_due_out(index)
+}
+
+spec fn has_moved_on(before: Town, after: Town, index: BusIndex) -> Bool {
+  (was, bus) = (before.buses[index], after.buses[index])
+  is_held = before.is_holding and before.is_at(index, post)
+  goes = before.may_go(index) and not is_held and not before.faces_train(index)
+  counts_hold(was, bus, before.is_holding)
+    and adds_held_second(was, bus, is_held)
+    and bus.position == was.position + Int(goes)
+    and after.seconds_in_front[index] == (if goes { 0 } else { before.seconds_in_front[index] })
 }
 
 proof fn halves_make_a_second(
   before: Town,
+  between: Town,
   index: BusIndex,
-  between: Bus,
   after: Bus,
   is_holding: Bool,
 ) {
   spec is_held = is_holding and before.is_at(index, post)
 
-  require has_worked_door(before, index, between), between.position == before.buses[index].position
-  require adds_held_second(between, after, is_held)
+  require has_same_setting(before, between), has_worked_door(before, between, index)
+  require adds_held_second(between.buses[index], after, is_held)
 
   claim keeps_people(before, index, after, is_holding)
 
-  unfold keeps_riders(before.buses[index], between, before.boarder(index), before.now, false)
-  unfold keeps_riders(before.buses[index], after, before.boarder(index), before.now, is_held)
-  unfold adds_held_second(between, after, is_held)
+  (was, boarder) = (before.buses[index], before.boarder(index))
+  unfold keeps_riders(was, between.buses[index], boarder, before.now, false)
+  unfold keeps_riders(was, after, boarder, before.now, is_held)
+  unfold adds_held_second(between.buses[index], after, is_held)
+}
+
+proof fn strands_nobody(
+  before: Town,
+  index: BusIndex,
+  after: Bus,
+  platform: Platform,
+  is_holding: Bool,
+) {
+  spec earlier = before.platforms[Int(platform.stop)]
+
+  require platform.passengers == earlier.passengers, platform.boarded >= earlier.boarded
+  require keeps_people(before, index, after, is_holding)
+  require after.position == before.buses[index].position or before.is_due_out(index)
+
+  claim not strands_someone(before.buses[index], after, platform, before.now)
 }
