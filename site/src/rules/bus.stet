@@ -52,13 +52,18 @@ pub type Bus {
   // Nobody is carried past their stop.
   claim every rider in @riders { rider.boarded_position <= @position <= rider.exit_position() }
 
-pub fn Bus.new(position: Size) -> Bus { Bus { position } }
+pub fn Bus.new(position: Size) -> Bus {
+  claim result.queueing_time() == 0
+
+  Bus { position }
+}
 
 // Runs one second at the door, which one person uses at a time. People get off before others get
 // on.
 pub fn Bus.let_off(edit self) {
   claim @position == old @position and @seconds_held == old @seconds_held
   claim @riders.size + @trips.size == old @riders.size + old @trips.size
+  claim @queueing_time() == (old self).queueing_time()
   claim every person: Passenger { @times_carried(person) == (old self).times_carried(person) }
   claim @riders == (old self).remaining_riders() and keeps_trips(old self, self)
   claim (@door_seconds == 0) == (old self).has_free_door()
@@ -83,6 +88,9 @@ pub fn Bus.take_on(edit self, edit platform: Platform, now: Size) {
   } else {
     identical(self, old self) and identical(platform, old platform)
   }
+
+  claim @queueing_time() + platform.queueing_time(now)
+    == (old self).queueing_time() + (old platform).queueing_time(now)
 
   claim every person: Passenger {
     @times_carried(person) - (old self).times_carried(person)
@@ -112,11 +120,13 @@ pub fn Bus.staying_count(self) -> Size { @riders.count(rider => not rider.gets_o
 
 // This covers everyone who has ridden on the bus today.
 pub fn Bus.seconds_queued(self) -> Int {
+  claim result == @queueing_time()
+
   @riders.sum(rider => rider.seconds_queued()) + @trips.sum(trip => trip.rider.seconds_queued())
 }
 
 pub fn Bus.count_held_second(edit self) {
-  claim adds_held_second(old self, self, true)
+  claim adds_held_second(old self, self, true) and @queueing_time() == (old self).queueing_time()
   claim @seconds_held == old @seconds_held + @staying_count()
   claim @position == old @position and @trips == old @trips and @riders.size == old @riders.size
   claim every person: Passenger { @times_carried(person) == (old self).times_carried(person) }

@@ -45,6 +45,12 @@ pub spec fn Platform.times_boarded(self, person: Passenger) -> Int {
   @passengers[..@boarded].count(other => other == person)
 }
 
+// The seconds that the people who are in the queue have been there.
+pub spec fn Platform.queueing_time(self, now: Int) -> Int {
+  opaque
+  @passengers[@boarded..@arrived].sum(person => now - person.arrives_at)
+}
+
 // Adds everyone whose time has come to the queue.
 pub fn Platform.admit(edit self, now: Size) {
   claim @passengers == old @passengers and @boarded == old @boarded and @arrived >= old @arrived

@@ -78,3 +78,10 @@ spec fn rides_on(before: Rider, after: Rider, position: Int, is_held: Bool) -> B
     and after.boarded_position == before.boarded_position
     and after.seconds_held == before.seconds_held + Int(is_held and goes_further)
 }
+
+// The seconds between coming to a stop and boarding, for everyone who has boarded this bus.
+pub spec fn Bus.queueing_time(self) -> Int {
+  opaque
+  @riders.sum(rider => Int(rider.boarded_at) - rider.passenger.arrives_at)
+    + @trips.sum(trip => Int(trip.rider.boarded_at) - trip.rider.passenger.arrives_at)
+}

@@ -83,3 +83,7 @@ spec fn strands_someone(before: Bus, after: Bus, platform: Platform, now: Int) -
       platform.passengers[i].arrives_at <= now
     }
 }
+
+pub spec fn Town.arrived_count(self) -> Int { @platforms.sum(platform => Int(platform.arrived)) }
+
+spec fn Town.boarded_count(self) -> Int { @platforms.sum(platform => Int(platform.boarded)) }

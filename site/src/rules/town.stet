@@ -64,6 +64,7 @@ pub type Town {
 
 pub fn Town.new(scenario: Scenario) -> Town {
   claim result.now == 0 and result.closures == scenario.closures and not result.is_holding
+  claim result.queueing_time() == 0
   claim every i, bus in result.buses {
     bus.position == scenario.starts[i]
       and bus.riders.is_empty()
@@ -80,6 +81,10 @@ pub fn Town.new(scenario: Scenario) -> Town {
 
   var platforms = Stop.all.map(stop => Platform(stop, scenario.passengers))
   for edit platform in platforms { platform.admit(0) }
+  prove every platform in platforms { platform.queueing_time(0) == 0 } by {
+    unfold platform.queueing_time(0)
+  }
+
   Town {
     closures: scenario.closures,
     platforms,
@@ -89,7 +94,13 @@ pub fn Town.new(scenario: Scenario) -> Town {
 }
 
 // This includes the time so far of the people who are still in a queue.
+pub spec fn Town.queueing_time(self) -> Int {
+  @buses.sum(bus => bus.queueing_time()) + @platforms.sum(platform => platform.queueing_time(@now))
+}
+
 pub fn Town.seconds_queued(self) -> Int {
+  claim result == @queueing_time()
+
   @buses.sum(bus => bus.seconds_queued())
     + @platforms.sum(platform => platform.queue().sum(person => Int(@now) - person.arrives_at))
 }
@@ -149,6 +160,10 @@ pub fn Town.tick(edit self, is_signalling: Bool) {
         + Int(any i in 0..bus_count { (old self).picks_up(i, stop) })
   }
 
+  // The time in queues grows by a second for each person who had come and still hasn't boarded.
+  claim @queueing_time()
+    == (old self).queueing_time() + (old self).arrived_count() - @boarded_count()
+
   // A bus that has room never drives away from someone who has come to its stop.
   claim every i, before in old @buses {
     every platform in @platforms { not strands_someone(before, @buses[i], platform, old @now) }
@@ -175,6 +190,8 @@ pub fn Town.tick(edit self, is_signalling: Bool) {
 }
 
 fn Town.advance_clock(edit self) {
+  claim @queueing_time()
+    == (old self).queueing_time() + (old self).arrived_count() - @boarded_count()
   claim identical(@buses, old @buses) and @seconds_in_front == old @seconds_in_front
   claim @now == old @now + 1 and @closures == old @closures and @is_holding == old @is_holding
   claim every i, before in old @platforms {
@@ -183,6 +200,19 @@ fn Town.advance_clock(edit self) {
 
   @now += 1
   for edit platform in @platforms { platform.admit(@now) }
+  prove every i, before in old @platforms {
+    @platforms[i].queueing_time(@now)
+      == before.queueing_time(old @now) + before.arrived - before.boarded
+  } by {
+    queue_ages(before, @platforms[i], old @now)
+  }
+
+  prove every n in 0..=stop_count {
+    @platforms[..n].sum(platform => platform.queueing_time(@now))
+      == (old @platforms)[..n].sum(platform => platform.queueing_time(old @now))
+        + (old @platforms)[..n].sum(platform => Int(platform.arrived))
+        - @platforms[..n].sum(platform => Int(platform.boarded))
+  }
 }
 
 // Buses never overtake, and people only board the one in front.
@@ -241,6 +271,7 @@ fn Town.has_bus_ready_at_post(self) -> Bool {
 }
 
 fn Town.move_buses(edit self) {
+  claim @queueing_time() == (old self).queueing_time()
   claim identical(@platforms, old @platforms) and @closures == old @closures
   claim @now == old @now and @is_holding == old @is_holding
   claim every i in 0..bus_count { has_moved_on(old self, self, i) }
@@ -254,6 +285,7 @@ fn Town.move_buses(edit self) {
 }
 
 fn Town.hold_or_drive(edit self, index: BusIndex) {
+  claim @queueing_time() == (old self).queueing_time()
   claim has_moved_on(old self, self, index)
   claim every i in 0..bus_count { i == index or is_untouched(old self, self, i) }
 

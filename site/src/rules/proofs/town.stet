@@ -6,6 +6,8 @@ spec fn has_same_setting(before: Town, after: Town) -> Bool {
   after.now == before.now
     and after.closures == before.closures
     and after.is_holding == before.is_holding
+    and after.queueing_time() == before.queueing_time()
+    and after.arrived_count() == before.arrived_count()
     and every i in 0..bus_count { after.buses[i].position == before.buses[i].position }
     and every i in 0..stop_count {
       after.platforms[i].passengers == before.platforms[i].passengers
@@ -105,4 +107,30 @@ proof fn strands_nobody(
   require after.position == before.buses[index].position or before.is_due_out(index)
 
   claim not strands_someone(before.buses[index], after, platform, before.now)
+}
+
+// Those who were in the queue have waited a second longer, and those who join it haven't waited.
+proof fn queue_ages(before: Platform, after: Platform, now: Int) {
+  require after.passengers == before.passengers, after.boarded == before.boarded
+  require every i, person in before.passengers {
+    (i < before.arrived) == (person.arrives_at <= now)
+  }
+
+  require every i, person in after.passengers {
+    (i < after.arrived) == (person.arrives_at <= now + 1)
+  }
+
+  claim after.queueing_time(now + 1) == before.queueing_time(now) + before.arrived - before.boarded
+
+  prove after.arrived == after.passengers.size or before.passengers[after.arrived].arrives_at > now
+  prove before.arrived <= after.arrived
+
+  waiting = before.passengers[before.boarded..before.arrived]
+  joining = before.passengers[before.arrived..after.arrived]
+  prove after.passengers[after.boarded..after.arrived] == waiting + joining
+  prove joining.sum(person => now + 1 - person.arrives_at) == 0
+  prove waiting.sum(person => now + 1 - person.arrives_at)
+    == waiting.sum(person => now - person.arrives_at) + waiting.size
+  unfold before.queueing_time(now)
+  unfold after.queueing_time(now + 1)
 }
