@@ -44,7 +44,7 @@ pub fn pause() {
 
 pub fn clock_off() {
   @shift.run_out()
-  logbook.record(@shift.day, @shift.current().minutes_saved())
+  logbook.record(@shift.day, @shift.minutes_saved())
   enter(:report)
 }
 

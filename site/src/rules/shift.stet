@@ -1,13 +1,26 @@
 // A day's work. It runs two towns side by side: the player's, and one that has no inspector.
 import ./day { Day, day_seconds }
-import ./snapshot { Snapshot }
+import ./snapshot { Snapshot, minutes_waited }
 import ./town { Town }
 
 pub const seconds_between_records = 10
 
 pub data Record { inspected: Snapshot, uninspected: Snapshot }
 
+pub spec fn Record.shows(self, inspected: Town, uninspected: Town) -> Bool {
+  @inspected.shows(inspected) and @uninspected.shows(uninspected)
+}
+
+// The running score, the chart, the headline and the best score all get their minutes from here.
 pub fn Record.minutes_saved(self) -> Int {
+  claim every inspected: Town {
+    every uninspected: Town {
+      if @shows(inspected, uninspected) {
+        result == minutes_waited(uninspected) - minutes_waited(inspected)
+      }
+    }
+  }
+
   @uninspected.waiting.minutes() - @inspected.waiting.minutes()
 }
 
@@ -28,6 +41,9 @@ pub type Shift {
   }
   // Nobody is ever held in the town that has no inspector.
   claim every bus in @uninspected.buses { bus.seconds_held == 0 }
+  // There's a record for every tenth second, which shows both towns as they were then.
+  claim @records.size == @inspected.now / 10 + 1
+  claim if @inspected.now % 10 == 0 { @records[@records.size - 1].shows(@inspected, @uninspected) }
 
 pub fn Shift.new(day: Day) -> Shift {
   start = Town(day.scenario())
@@ -35,12 +51,31 @@ pub fn Shift.new(day: Day) -> Shift {
 }
 
 fn record_of(inspected: Town, uninspected: Town) -> Record {
+  claim result.shows(inspected, uninspected)
+
   Record { inspected: Snapshot(inspected), uninspected: Snapshot(uninspected) }
 }
 
 pub fn Shift.now(self) -> Size { @inspected.now }
 
-pub fn Shift.current(self) -> Record { record_of(@inspected, @uninspected) }
+pub fn Shift.current(self) -> Record {
+  claim result.shows(@inspected, @uninspected)
+
+  record_of(@inspected, @uninspected)
+}
+
+pub spec fn Shift.saving(self) -> Int { minutes_waited(@uninspected) - minutes_waited(@inspected) }
+
+pub fn Shift.minutes_saved(self) -> Int {
+  spec seconds_saved =
+    @uninspected.queueing_time() - @inspected.queueing_time() - @inspected.held_time()
+  claim result == @saving()
+
+  // Rounding never gives or takes as much as a minute and a half.
+  claim -90 < result * 60 - seconds_saved < 90
+
+  @current().minutes_saved()
+}
 
 pub fn Shift.is_over(self) -> Bool { @now() == day_seconds }
 
@@ -52,6 +87,7 @@ pub fn Shift.seconds_into_hold(self) -> Int {
 // Runs one second in both towns, unless the day is over.
 pub fn Shift.tick(edit self, is_signalling: Bool) {
   claim @now() == min((old self).now() + 1, day_seconds)
+  claim @records[..(old self).records.size] == old @records
 
   if @is_over() { return }
   @inspected.tick(is_signalling)
@@ -71,5 +107,7 @@ fn add_held_second(edit holds: List<Hold>, second: Int) {
 
 // Lets the rest of the day pass with no more holds.
 pub fn Shift.run_out(edit self) {
+  claim @inspected.now == 3 * 60 * 60
+
   while not @is_over() { @tick(false) }
 }

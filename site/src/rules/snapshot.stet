@@ -6,14 +6,30 @@ import ./town { Town }
 pub data Waiting { queued_minutes: Int, held_minutes: Int }
 
 pub fn Waiting.new(town: Town) -> Waiting {
+  claim result.is_of(town)
   claim -60
-    <= result.minutes() * 60 - town.seconds_queued() - town.buses.sum(bus => bus.seconds_held)
+    <= (result.queued_minutes + result.held_minutes) * 60 - town.queueing_time() - town.held_time()
     <= 60
 
   Waiting {
     queued_minutes: to_minutes(town.seconds_queued()),
     held_minutes: to_minutes(town.seconds_held()),
   }
+}
+
+pub spec fn Waiting.is_of(self, town: Town) -> Bool {
+  @queued_minutes == nearest_minute(town.queueing_time())
+    and @held_minutes == nearest_minute(town.held_time())
+}
+
+pub spec fn minutes_waited(town: Town) -> Int {
+  nearest_minute(town.queueing_time()) + nearest_minute(town.held_time())
+}
+
+spec fn nearest_minute(seconds: Int) -> Int {
+  claim result * 60 - 30 <= seconds < result * 60 + 30
+
+  seconds.floor_div(60) + Int(seconds.floor_mod(60) >= 30)
 }
 
 pub fn Waiting.minutes(self) -> Int { @queued_minutes + @held_minutes }
@@ -31,6 +47,8 @@ pub data Snapshot {
 }
 
 pub fn Snapshot.new(town: Town) -> Snapshot {
+  claim result.shows(town)
+
   Snapshot {
     time: town.now,
     buses: List.filled_by(town.buses.size, index => BusState {
@@ -42,6 +60,20 @@ pub fn Snapshot.new(town: Town) -> Snapshot {
     is_holding: town.is_holding,
     waiting: Waiting(town),
   }
+}
+
+pub spec fn Snapshot.shows(self, town: Town) -> Bool {
+  @time == town.now
+    and @is_holding == town.is_holding
+    and @waiting.is_of(town)
+    and @buses.size == town.buses.size
+    and @queue_sizes.size == town.platforms.size
+    and every i, bus in town.buses {
+      @buses[i].position == bus.position and @buses[i].rider_count == bus.riders.size
+    }
+    and every i, platform in town.platforms {
+      @queue_sizes[i] == platform.arrived - platform.boarded
+    }
 }
 
 // Whether all three buses are within one stop of each other.

@@ -105,7 +105,19 @@ pub fn Town.seconds_queued(self) -> Int {
     + @platforms.sum(platform => platform.queue().sum(person => Int(@now) - person.arrives_at))
 }
 
-pub fn Town.seconds_held(self) -> Int { @buses.sum(bus => bus.seconds_held) }
+// This adds up each person's own held seconds, where the code keeps a total for each bus.
+pub spec fn Town.held_time(self) -> Int {
+  @buses.sum(
+    bus => bus.riders.sum(rider => Int(rider.seconds_held))
+      + bus.trips.sum(trip => Int(trip.rider.seconds_held))
+  )
+}
+
+pub fn Town.seconds_held(self) -> Int {
+  claim result == @held_time()
+
+  @buses.sum(bus => bus.seconds_held)
+}
 
 // A held bus also blocks any that are behind it at the stop, so their riders are held too.
 pub fn Town.held_count(self) -> Int {

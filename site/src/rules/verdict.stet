@@ -39,18 +39,24 @@ fn each_wait(town: Town) -> List<Int> {
   queueing + riding + home
 }
 
-pub data Verdict { inspected: Outcome, uninspected: Outcome, mabel_minutes: Int }
+pub data Verdict {
+  inspected: Outcome,
+  uninspected: Outcome,
+  minutes_saved: Int,
+  mabel_minutes: Int,
+}
 
 pub fn Verdict.new(shift: Shift) -> Verdict {
+  claim result.minutes_saved == shift.saving() and result.mabel_minutes == saved_by_mabel(shift.day)
+  claim result.inspected.waiting.is_of(shift.inspected)
+  claim result.uninspected.waiting.is_of(shift.uninspected)
+
   Verdict {
     inspected: Outcome(shift.inspected, shift.records.map(record => record.inspected)),
     uninspected: Outcome(shift.uninspected, shift.records.map(record => record.uninspected)),
+    minutes_saved: shift.minutes_saved(),
     mabel_minutes: saved_by_mabel(shift.day),
   }
-}
-
-pub fn Verdict.minutes_saved(self) -> Int {
-  @uninspected.waiting.minutes() - @inspected.waiting.minutes()
 }
 
 // Mabel had this stop before the player, and hers is the score to beat. She holds every bus until

@@ -24,7 +24,7 @@ test "an outcome counts people who are home, held aboard and still queueing" {
 fn saved_by_releasing_at(day: Day, progress: Int) -> Int {
   var shift = Shift(day)
   while not shift.is_over() { shift.tick(Spacing(shift.inspected).progress() < progress) }
-  shift.current().minutes_saved()
+  shift.minutes_saved()
 }
 
 test "Mabel really earns her scores" {

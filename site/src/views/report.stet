@@ -9,7 +9,7 @@ import ../rules/verdict { Verdict, stars }
 pub view Report() {
   live result = Verdict(game.shift)
 
-  <Headline day={game.shift.day} saved={@result.minutes_saved()} mabel={@result.mabel_minutes}/>
+  <Headline day={game.shift.day} saved={@result.minutes_saved} mabel={@result.mabel_minutes}/>
   <Replay shift={game.shift}/>
   <Figures result={@result}/>
 }

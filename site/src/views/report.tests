@@ -19,6 +19,13 @@ test "the report's figures match a count of heads" {
   expect tab.has_text(css(".figures"), "the same 848 passengers")
 }
 
+test "the headline's figure is the one that's kept, even if it's a loss" {
+  tab = finish_monday_with_one_hold()
+  expect tab.texts(css("h2")) == ["You cost the town 790 minutes"]
+  tab.click("Try Monday again")
+  expect tab.is_visible("Your best: -790 min")
+}
+
 test "an inspector who never holds a bus saves nothing, and can go on to the next day" {
   tab = start_monday()
   clock_off(tab)
