@@ -87,3 +87,21 @@ spec fn strands_someone(before: Bus, after: Bus, platform: Platform, now: Int) -
 pub spec fn Town.arrived_count(self) -> Int { @platforms.sum(platform => Int(platform.arrived)) }
 
 spec fn Town.boarded_count(self) -> Int { @platforms.sum(platform => Int(platform.boarded)) }
+
+// The town a second later. This does run the code, so that claims can compare two ways for the same
+// second to go. To a proof, it's none if the tick would panic.
+pub fn Town.ticked(self, is_signalling: Bool) -> Town? {
+  var later = self
+  later.tick(is_signalling)
+  later
+}
+
+// The signal never holds a bus that would have stayed anyway, and never misses one that's leaving.
+pub proof fn holds_only_a_leaving_bus(town: Town) {
+  require not town.is_holding
+  claim if town.ticked(true) returns some(signalled) and town.ticked(false) returns some(ignored) {
+    signalled.is_holding == any i, bus in town.buses {
+      town.is_at(i, post) and ignored.buses[i].position > bus.position
+    }
+  }
+}

@@ -46,6 +46,9 @@ pub type Shift {
   claim if @inspected.now % 10 == 0 { @records[@records.size - 1].shows(@inspected, @uninspected) }
 
 pub fn Shift.new(day: Day) -> Shift {
+  claim result.day == day and result.inspected == Town(day.scenario())
+  claim result.uninspected == result.inspected
+
   start = Town(day.scenario())
   Shift { day, inspected: start, uninspected: start, records: [record_of(start, start)] }
 }
@@ -88,6 +91,20 @@ pub fn Shift.seconds_into_hold(self) -> Int {
 pub fn Shift.tick(edit self, is_signalling: Bool) {
   claim @now() == min((old self).now() + 1, day_seconds)
   claim @records[..(old self).records.size] == old @records
+  claim @day == old @day
+
+  // The signal reaches the first town, and nothing of the player's reaches the second.
+  claim if old @inspected.now < day_seconds {
+    (old @inspected).ticked(is_signalling) == some(@inspected)
+      and (old @uninspected).ticked(false) == some(@uninspected)
+  } else {
+    identical(self, old self)
+  }
+
+  // So an inspector who never signals saves exactly nothing.
+  claim if old @inspected == old @uninspected and not is_signalling {
+    @inspected == @uninspected and @saving() == 0
+  }
 
   if @is_over() { return }
   @inspected.tick(is_signalling)
