@@ -1,5 +1,7 @@
 // The figures by which a day's work is judged.
+import ./bus { Bus }
 import ./day { Day }
+import ./platform { Platform }
 import ./shift { Shift, seconds_between_records }
 import ./snapshot { Snapshot, Waiting, to_minutes }
 import ./spacing { Spacing }
@@ -16,7 +18,18 @@ pub data Outcome {
   bunched_minutes: Int,
 }
 
+// The average is over everyone who has come, and counts time held aboard.
+spec fn Outcome.is_of(self, town: Town) -> Bool {
+  @waiting.is_of(town)
+    and @passenger_count == town.arrived_count()
+    and if @passenger_count > 0 {
+      @average_seconds == (town.queueing_time() + town.held_time()) / @passenger_count
+    }
+}
+
 fn Outcome.new(town: Town, history: [Snapshot]) -> Outcome {
+  claim result.is_of(town)
+
   waits = each_wait(town)
   Outcome {
     passenger_count: waits.size,
@@ -31,12 +44,51 @@ fn Outcome.new(town: Town, history: [Snapshot]) -> Outcome {
 
 // The seconds that each person has waited, whether they're queueing, riding or home.
 fn each_wait(town: Town) -> List<Int> {
-  queueing = town.platforms.flat_map(
-    platform => platform.queue().map(person => Int(town.now) - person.arrives_at)
-  )
-  riding = town.buses.flat_map(bus => bus.riders.map(rider => rider.seconds_waited()))
-  home = town.buses.flat_map(bus => bus.trips.map(trip => trip.rider.seconds_waited()))
-  queueing + riding + home
+  claim result.size == town.arrived_count()
+  claim result.sum() == town.queueing_time() + town.held_time()
+
+  var waits = List<Int>()
+  for at, platform in town.platforms {
+    spec done = town.platforms[..at]
+
+    invariant waits.size
+      == done.sum(each => Int(each.arrived)) - done.sum(each => Int(each.boarded))
+    invariant waits.sum() == done.sum(each => each.queueing_time(town.now))
+
+    waits.append(waits_at(platform, town.now))
+  }
+
+  spec queueing = waits
+  for at, bus in town.buses {
+    spec done = town.buses[..at]
+
+    invariant waits.size
+      == queueing.size + done.sum(each => Int(each.riders.size) + each.trips.size)
+    invariant waits.sum()
+      == queueing.sum()
+        + done.sum(each => each.queueing_time())
+        + done.sum(each => each.seconds_held)
+
+    waits.append(waits_for(bus))
+  }
+
+  prove town.held_time() == town.buses.sum(bus => bus.seconds_held)
+  waits
+}
+
+fn waits_at(platform: Platform, now: Size) -> List<Int> {
+  claim result.size == platform.arrived - platform.boarded
+  claim result.sum() == platform.queueing_time(now)
+
+  platform.queue().map(person => Int(now) - person.arrives_at)
+}
+
+fn waits_for(bus: Bus) -> List<Int> {
+  claim result.size == bus.riders.size + bus.trips.size
+  claim result.sum() == bus.queueing_time() + bus.seconds_held
+
+  bus.riders.map(rider => rider.seconds_waited())
+    + bus.trips.map(trip => trip.rider.seconds_waited())
 }
 
 pub data Verdict {
@@ -48,8 +100,7 @@ pub data Verdict {
 
 pub fn Verdict.new(shift: Shift) -> Verdict {
   claim result.minutes_saved == shift.saving() and result.mabel_minutes == saved_by_mabel(shift.day)
-  claim result.inspected.waiting.is_of(shift.inspected)
-  claim result.uninspected.waiting.is_of(shift.uninspected)
+  claim result.inspected.is_of(shift.inspected) and result.uninspected.is_of(shift.uninspected)
 
   Verdict {
     inspected: Outcome(shift.inspected, shift.records.map(record => record.inspected)),
