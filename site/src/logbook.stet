@@ -11,19 +11,36 @@ Logbook is Json
 live logbook = storage.slot("logbook", Logbook {})
 
 // The most minutes saved on this day, if it has ever been finished.
-pub fn best_on(day: Day) -> Int? {
-  @logbook.value.bests.first_where(best => best.day == day)?.minutes_saved
-}
+pub fn best_on(day: Day) -> Int? { @logbook.value.best_on(day) }
 
 pub fn record(day: Day, minutes_saved: Int) {
   @logbook.change(it => it.add(Best { day, minutes_saved }))
 }
 
-fn Logbook.add(edit self, result: Best) {
-  if @bests.any(best => best.day == result.day and best.minutes_saved >= result.minutes_saved) {
+fn Logbook.best_on(self, day: Day) -> Int? {
+  @bests.first_where(best => best.day == day)?.minutes_saved
+}
+
+fn Logbook.add(edit self, score: Best) {
+  // A score replaces the day's best just if it's better, and other days keep theirs.
+  spec is_better = every best in old @bests {
+    best.day != score.day or best.minutes_saved < score.minutes_saved
+  }
+
+  claim if is_better {
+    @best_on(score.day) == score.minutes_saved
+  } else {
+    identical(self, old self)
+  }
+
+  claim every best: Best {
+    best.day == score.day or @bests.has(best) == (old @bests).has(best)
+  }
+
+  if @bests.any(best => best.day == score.day and best.minutes_saved >= score.minutes_saved) {
     return
   }
 
-  @bests.retain(best => best.day != result.day)
-  @bests.push(result)
+  @bests.retain(best => best.day != score.day)
+  @bests.push(score)
 }

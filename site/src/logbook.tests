@@ -45,3 +45,12 @@ test "the report still appears when nothing can be saved" {
   clock_off(tab)
   expect tab.is_visible("You made no difference")
 }
+
+test "a day's best is the most that was ever saved on it" (scores: List<Best>) {
+  var book = Logbook {}
+  for score in scores { book.add(score) }
+  for day in Day.all {
+    expect book.best_on(day)
+      == scores.filter(score => score.day == day).map(score => score.minutes_saved).max()
+  }
+}
