@@ -17,6 +17,8 @@ test "following the gauge earns stars, which outlast a worse day and a reload" {
   clock_off(tab)
   saved = tab.texts(css("h2"))[0].replace("You saved the town ", "").replace("minutes", "min")
   expect stars_on(tab, :friday) == "1 of 3 stars"
+  expect tab.attribute(css(".headline .stars"), "aria-label") == "1 of 3 stars"
+  expect tab.count(css(".headline .earned")) == 1
 
   tab.click("Try Friday again")
   tab.click("Start the day")

@@ -21,6 +21,26 @@ test "a hold is recorded from when the bus was ready until it's released" {
   expect shift.holds == [Hold { from: 35, until: 100 }] and shift.seconds_into_hold() == 0
 }
 
+test "however the signal comes and goes, the holds cover just the seconds that were held" (
+  day: Day,
+  spells: [u8; 16],
+) {
+  var shift = Shift(day), held = List<Int>(), hold_count = 0, streak = 0
+  for i, seconds in spells {
+    for _ in 0..=seconds {
+      shift.tick(i % 2 == 0)
+      streak = if shift.inspected.is_holding { streak + 1 } else { 0 }
+      if streak > 0 { held.push(shift.now() - 1) }
+      if streak == 1 { hold_count += 1 }
+      expect shift.seconds_into_hold() == streak
+    }
+  }
+
+  expect shift.holds.size == hold_count
+  expect shift.holds.flat_map(hold => List.filled_by(hold.until - hold.from, i => hold.from + i))
+    == held
+}
+
 test "the day ends on time, even if the first bus is never released" {
   var shift = Shift(:monday)
   for _ in 0..day_seconds + 50 { shift.tick(true) }

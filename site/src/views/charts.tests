@@ -1,5 +1,5 @@
 import test_tabs { css }
-import ../helpers { finish_monday_with_one_hold }
+import ../helpers { count_heads, finish_monday_with_one_hold }
 import ../rules/town { Town }
 
 with test_tabs
@@ -26,6 +26,14 @@ test "the hold is marked, and the savings end at the headline's figure" {
   expect tab.count(css(".hold-mark")) == 1
   expect (tab.attribute(css(".savings"), "d") else "").ends_with("L10800 790V0")
   expect tab.attribute(css("#inspected .level", text: "Market"), "style") == "top: 75%;"
+}
+
+test "the savings chart matches a count of heads all through the day" {
+  path = finish_monday_with_one_hold().attribute(css(".savings"), "d") else ""
+  for until in [160, 1800, 5400, 9000] {
+    lost = count_heads(160, until: until).minutes() - count_heads(0, until: until).minutes()
+    expect lost != 0 and path.contains("L{until} {lost}L")
+  }
 }
 
 expect savings_levels(-100, 300).map(level => (level.label, level.percent))
