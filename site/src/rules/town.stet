@@ -182,16 +182,11 @@ pub fn Town.tick(edit self, is_signalling: Bool) {
   }
 
   @work_doors()
-  prove every i in 0..bus_count { @may_go(i) == (old self).is_due_out(i) } by {
-    may_go_if_due_out(old self, self, i)
-  }
+  prove every i in 0..bus_count { @may_go(i) == (old self).is_due_out(i) }
 
   @is_holding = is_signalling and (@is_holding or @has_bus_ready_at_post())
-  spec between = self
   @move_buses()
-  prove every i in 0..bus_count { keeps_people(old self, i, @buses[i], @is_holding) } by {
-    halves_make_a_second(old self, between, i, @buses[i], @is_holding)
-  }
+  prove every i in 0..bus_count { keeps_people(old self, i, @buses[i], @is_holding) }
 
   @advance_clock()
   prove every i, before in old @buses {

@@ -58,11 +58,6 @@ spec fn Town.may_go(self, index: BusIndex) -> Bool {
     and @seconds_in_front[index] > least_stay(bus.position)
 }
 
-proof fn may_go_if_due_out(before: Town, between: Town, index: BusIndex) {
-  require has_same_setting(before, between), has_worked_door(before, between, index)
-  claim between.may_go(index) == before.is_due_out(index)
-}
-
 spec fn has_moved_on(before: Town, after: Town, index: BusIndex) -> Bool {
   (was, bus) = (before.buses[index], after.buses[index])
   is_held = before.is_holding and before.is_at(index, post)
@@ -71,26 +66,6 @@ spec fn has_moved_on(before: Town, after: Town, index: BusIndex) -> Bool {
     and adds_held_second(was, bus, is_held)
     and bus.position == was.position + Int(goes)
     and after.seconds_in_front[index] == (if goes { 0 } else { before.seconds_in_front[index] })
-}
-
-proof fn halves_make_a_second(
-  before: Town,
-  between: Town,
-  index: BusIndex,
-  after: Bus,
-  is_holding: Bool,
-) {
-  spec is_held = is_holding and before.is_at(index, post)
-
-  require has_same_setting(before, between), has_worked_door(before, between, index)
-  require adds_held_second(between.buses[index], after, is_held)
-
-  claim keeps_people(before, index, after, is_holding)
-
-  (was, boarder) = (before.buses[index], before.boarder(index))
-  unfold keeps_riders(was, between.buses[index], boarder, before.now, false)
-  unfold keeps_riders(was, after, boarder, before.now, is_held)
-  unfold adds_held_second(between.buses[index], after, is_held)
 }
 
 proof fn strands_nobody(
@@ -122,15 +97,7 @@ proof fn queue_ages(before: Platform, after: Platform, now: Int) {
 
   claim after.queueing_time(now + 1) == before.queueing_time(now) + before.arrived - before.boarded
 
-  prove after.arrived == after.passengers.size or before.passengers[after.arrived].arrives_at > now
-  prove before.arrived <= after.arrived
-
   waiting = before.passengers[before.boarded..before.arrived]
   joining = before.passengers[before.arrived..after.arrived]
   prove after.passengers[after.boarded..after.arrived] == waiting + joining
-  prove joining.sum(person => now + 1 - person.arrives_at) == 0
-  prove waiting.sum(person => now + 1 - person.arrives_at)
-    == waiting.sum(person => now - person.arrives_at) + waiting.size
-  unfold before.queueing_time(now)
-  unfold after.queueing_time(now + 1)
 }
