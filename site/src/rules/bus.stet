@@ -67,6 +67,8 @@ pub fn Bus.let_off(edit self) {
   claim every person: Passenger { @times_carried(person) == (old self).times_carried(person) }
   claim @riders == (old self).remaining_riders() and keeps_trips(old self, self)
   claim (@door_seconds == 0) == (old self).has_free_door()
+  claim @door_seconds
+    == (if (old self).leaving_seat() is none { max(Int(old @door_seconds) - 1, 0) } else { 2 })
   claim @door_seconds > 0 or @has_free_door()
 
   if @door_seconds > 0 { @door_seconds -= 1 }

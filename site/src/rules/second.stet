@@ -1,6 +1,6 @@
 // What has to happen in one second, said of the town as it was before that second. Town.tick is
-// proved to do just this. The figures are README.md's, and none of the code's own tests or limits
-// is used here, so that a slip in those can't change both.
+// proved to do just this. The figures are README.md's, and are written out again here so that a
+// slip in the code's can't change both. Only the route is shared.
 part of town
 
 spec fn Town.is_at(self, index: BusIndex, stop: Stop) -> Bool {
@@ -37,6 +37,13 @@ spec fn keeps_people(before: Town, index: BusIndex, after: Bus, is_holding: Bool
   is_held = is_holding and before.is_at(index, post)
   keeps_riders(before.buses[index], after, before.boarder(index), before.now, is_held)
     and keeps_trips(before.buses[index], after)
+}
+
+// How long the doorway is in use afterward. It takes 2 seconds to get off, and 9 to get on.
+spec fn Town.next_door_seconds(self, index: BusIndex) -> Int {
+  bus = @buses[index]
+  if bus.leaving_seat() is not none { return 2 }
+  if @boarder(index) is not none { 9 } else { max(Int(bus.door_seconds) - 1, 0) }
 }
 
 // The bus has nobody to let on or off, and has stayed long enough.

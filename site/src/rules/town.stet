@@ -155,6 +155,7 @@ pub fn Town.tick(edit self, is_signalling: Bool) {
   }
 
   claim every i in 0..bus_count { moves(old self, self, i, is_signalling) }
+  claim every i in 0..bus_count { @buses[i].door_seconds == (old self).next_door_seconds(i) }
 
   // No bus passes a closed crossing, or leaves the post in under 35 seconds.
   claim every i in 0..bus_count {

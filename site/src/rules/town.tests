@@ -70,6 +70,13 @@ test "riders who are stuck behind a held bus are held too" {
   expect positions(town)[..2] == [800, 800] and town.seconds_held() == 20
 }
 
+test "riders who pull in behind a held bus are shown at once, and lose time from the next second" {
+  var town = town_of([person(0, :chapel, :park)], [800, 700, 150])
+  (seconds, shown, lost) = each((108, 0, 0), (109, 1, 0), (110, 1, 1))
+  run(edit town, seconds, is_signalling: true)
+  expect town.held_count() == shown and town.seconds_held() == lost
+}
+
 test "the signal stops no bus but the one at the post" {
   var town = town_of([], [450, 250, 50])
   run(edit town, 106, is_signalling: true)
@@ -124,6 +131,13 @@ fn starts_from(drawn: [Start]) -> List<Size> {
   places.sorted().reversed()
 }
 
+// The people who spent the last second driving up to a held bus, and will be held from now on.
+fn newly_stuck(town: Town, before: [Int]) -> Int {
+  pulled_in =
+    [0, 1, 2].filter(index => before[index] % 800 == 799 and positions(town)[index] % 800 == 0)
+  if town.is_holding { pulled_in.sum(index => town.buses[index].staying_count()) } else { 0 }
+}
+
 test "whatever the inspector does, people board in order and all their waiting counts" (
   parties: [Party; 6],
   drawn_starts: [Start; 3],
@@ -137,7 +151,9 @@ test "whatever the inspector does, people board in order and all their waiting c
   for i, seconds in spells {
     for _ in 0..Int(seconds) + 40 {
       come = town.platforms.sum(platform => platform.arrived)
+      (held, before) = (town.seconds_held(), positions(town))
       town.tick(i % 3 == 0)
+      expect town.held_count() == town.seconds_held() - held + newly_stuck(town, before)
       queued += come - town.buses.sum(bus => bus.riders.size + bus.trips.size)
       expect [0, 1, 2].all(index => town.gap_ahead(index) >= 0)
     }

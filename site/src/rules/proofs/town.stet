@@ -25,7 +25,7 @@ spec fn has_worked_door(before: Town, after: Town, index: BusIndex) -> Bool {
   keeps_riders(was, bus, before.boarder(index), before.now, false)
     and keeps_trips(was, bus)
     and bus.seconds_held == was.seconds_held
-    and (bus.door_seconds == 0) == (was.has_free_door() and before.boarder(index) is none)
+    and bus.door_seconds == before.next_door_seconds(index)
     and (bus.door_seconds > 0 or bus.has_free_door())
     and after.seconds_in_front[index]
       == before.seconds_in_front[index] + Int(before.is_first_in_line(index))
@@ -65,6 +65,7 @@ spec fn has_moved_on(before: Town, after: Town, index: BusIndex) -> Bool {
   counts_hold(was, bus, before.is_holding)
     and adds_held_second(was, bus, is_held)
     and bus.position == was.position + Int(goes)
+    and bus.door_seconds == was.door_seconds
     and after.seconds_in_front[index] == (if goes { 0 } else { before.seconds_in_front[index] })
 }
 
