@@ -73,10 +73,9 @@ pub fn Town.new(scenario: Scenario) -> Town {
   }
 
   claim every platform in result.platforms {
-    is_permutation(
-      platform.passengers,
-      scenario.passengers.filter(passenger => passenger.origin == platform.stop),
-    )
+    locals = scenario.passengers.filter(passenger => passenger.origin == platform.stop)
+    is_permutation(platform.passengers, locals)
+      and keeps_ties(platform.passengers, locals, (a, b) => a.arrives_at < b.arrives_at)
   }
 
   var platforms = Stop.all.map(stop => Platform(stop, scenario.passengers))
