@@ -29,24 +29,37 @@ keep a day that's half played.
 
 ## The rules, and how they're checked
 
-The rules are in site/src/rules, which has no vars or views.
+The rules are in site/src/rules, which has no vars or views, apart from the one on best scores in
+logbook.stet. Start with the claims on `Town` and `Town.tick`, whose words are defined in second.stet
+and riding.stet. They hold for any passengers, any trains, any use of the signal, and any starting
+places that are in order.
 
 | Rule | Proved | Only tested |
 |-|-|-|
-| Passengers board in arrival order. | A bus takes the head of the queue, and nobody left in the queue came earlier. Nobody boards before they've arrived. | That a bus at a stop gets its turn at the queue, and that people who come in the same second keep their order. |
-| A bus is never over capacity. | No bus ever has more than 30 riders. When it's a bus's turn, it takes someone if it has room and its door is free. | |
-| People get off at their own stops. | Every finished trip ended at the rider's stop, and nobody is carried past theirs. As many people are riding or home as have left the queues. | That the buses keep moving, so that trips do finish. |
-| Time held aboard counts as waiting. | During a hold, the buses at your stop don't move, and each second is added to the wait of everyone who is staying aboard. No other second is counted as held. A hold ends just when the signal does. A town's minutes of waiting are its queueing plus its held time, to within a minute. | When a hold begins, adding up the time in queues, and subtracting one town's minutes from the other's. |
-| The comparison day has the same passengers. | The two towns always have the same clock, the same trains, and the same passengers arriving at the same times. Nobody is held in the second. | That the second town is the same whatever you do, and that doing nothing saves exactly nothing. |
+| Passengers board in arrival order. | In each second, the first bus at a stop takes the head of its queue just if it has room, its door is free and nobody is getting off. Nobody left in the queue came earlier, and people who come in the same second keep their order. Nobody boards before they've arrived. A bus with room never drives away from someone who has come. | |
+| A bus is never over capacity. | No bus ever has more than 30 riders. | |
+| People get off at their own stops. | Every finished trip ended at the rider's stop, and nobody is carried past theirs. Those who are riding or home are the very people who left the queues, each once, with their own times and stops. A finished trip never changes. | That trips do finish. The claims say what each second brings, and not how long a journey can take. |
+| The signal holds a bus. | A hold begins just when the signal is up and a bus would otherwise have left your stop, and ends just when the signal does. During it, the buses at your stop don't move. | The list of holds that's marked on the chart, and the seconds and people that the close-up counts. |
+| Buses keep to the road's rules. | No bus overtakes, passes a closed crossing, or leaves your stop before it has been first in line there for 35 seconds. A bus that's first in line, has finished at the door and has stayed long enough always moves, unless a train or your signal stops it. | That the crossing is closed just when the day has a train. |
+| Time held aboard counts as waiting. | Each second of a hold is added to the wait of each rider at your stop who is going further, including one who has just boarded. Nobody else's held time ever changes. The time in queues starts at nothing, and each second adds one for each person who's left in a queue. The report's average is all of that time, over everyone who has come. | The longest wait, and the time that the buses were bunched. |
+| The comparison day has the same passengers. | The two towns start the same, and always have the same clock, the same trains, and the same passengers arriving at the same times. The second always runs as if there were no signal, and nobody is held in it. Until you signal, they stay the same and you've saved exactly nothing. | Making each day's passengers and crowds. |
+| The result is the minutes saved. | They're the second town's minutes of waiting less yours, and within a minute and a half of the exact figure. The running score, the chart, the headline and the best score get them from one function. The charts' record for each tenth second has both towns' positions, loads, queues and waiting as they were then, and never changes. | That the page shows and saves that figure. |
+| There's a star for each third of Mabel's saving. | Just how many stars each saving earns. Saving nothing, or less, earns none. | That Mabel earns her scores, that she can be beaten, and the gauge's advice. |
+| The best score is remembered. | A score replaces a day's best just if it's better, and the other days keep theirs. | Keeping it in the browser. |
 
-All that the page draws, and its buttons and keys, are only tested. The tests compare its totals with
-a count of heads in each second, and its charts with the buses' positions. No test listens to the
+All that the page draws, and its buttons, keys and clock, are only tested. The tests compare its totals
+with a count of heads in each second, and its charts with the buses' positions. No test listens to the
 sounds.
+
+The claims take the route as it's written, and say nothing about a call that panics. That a day's buses
+start in order, and that nobody's journey ends where it began, are checked when the day is made.
 
 The brief left these open, and this is how they were decided:
 
 - A hold begins when the bus would otherwise have left, so ordinary boarding time isn't waiting. Nor
   is time at the level crossing. Every bus stays at least 35 seconds at your stop, in both towns.
+- One person uses the door at a time, for 9 seconds to get on or 2 to get off. A bus stays at least 6
+  seconds at the other stops.
 - Buses don't overtake, and people board only the first in line. Riders who are stuck behind a held
   bus count as held, and so does someone who boards one.
 - Counting stops at 5:00. Anyone who's still in a queue has waited until then.
