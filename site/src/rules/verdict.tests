@@ -21,6 +21,16 @@ test "an outcome counts people who are home, held aboard and still queueing" {
   }
 }
 
+test "the time bunched matches a count of the seconds" {
+  var shift = Shift(each(Day.all)), seconds = 0
+  while not shift.is_over() {
+    if [0, 1, 2].any(index => shift.uninspected.gap_ahead(index) >= 700) { seconds += 1 }
+    shift.tick(shift.now() < 160)
+  }
+
+  expect Verdict(shift).uninspected.bunched_minutes == (seconds + 30) / 60
+}
+
 fn saved_by_releasing_at(day: Day, progress: Int) -> Int {
   var shift = Shift(day)
   while not shift.is_over() { shift.tick(Spacing(shift.inspected).progress() < progress) }
