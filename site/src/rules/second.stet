@@ -16,6 +16,15 @@ spec fn Town.is_first_in_line(self, index: BusIndex) -> Bool {
   }
 }
 
+// Going round the loop from one of the buses, all three are reached within one stop's distance.
+pub spec fn Town.is_all_within_one_stop(self) -> Bool {
+  any last in @buses {
+    every bus in @buses {
+      (Int(bus.position) - last.position).floor_mod(loop_length) <= 100
+    }
+  }
+}
+
 // Whether this bus takes someone from this stop.
 spec fn Town.picks_up(self, index: BusIndex, stop: Stop) -> Bool {
   platform = @platforms[Int(stop)]

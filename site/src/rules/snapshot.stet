@@ -26,7 +26,7 @@ pub spec fn minutes_waited(town: Town) -> Int {
   nearest_minute(town.queueing_time()) + nearest_minute(town.held_time())
 }
 
-spec fn nearest_minute(seconds: Int) -> Int {
+pub spec fn nearest_minute(seconds: Int) -> Int {
   claim result * 60 - 30 <= seconds < result * 60 + 30
 
   seconds.floor_div(60) + Int(seconds.floor_mod(60) >= 30)

@@ -1,7 +1,7 @@
 // The whole loop, run one second at a time.
 import ./bus { Bus, adds_held_second, keeps_riders, keeps_trips }
 import ./platform { Passenger, Platform }
-import ./route { Stop, crossing_offset, loop_length, post, stop_at, stop_count }
+import ./route { Stop, crossing_offset, loop_length, post, stop_at, stop_count, stop_spacing }
 
 part second, proofs/town
 
@@ -33,6 +33,7 @@ pub type Town {
   // How long each bus has been first in line at the place where it is.
   seconds_in_front: List<Size>,
   pub readonly is_holding: Bool = false,
+  pub readonly seconds_bunched: Size = 0,
 }
   claim @buses.size == bus_count and @seconds_in_front.size == bus_count
   // No bus ever overtakes another, and that includes the first coming round behind the last.
@@ -64,7 +65,7 @@ pub type Town {
 
 pub fn Town.new(scenario: Scenario) -> Town {
   claim result.now == 0 and result.closures == scenario.closures and not result.is_holding
-  claim result.queueing_time() == 0
+  claim result.queueing_time() == 0 and result.seconds_bunched == 0
   claim every i, bus in result.buses {
     bus.position == scenario.starts[i]
       and bus.riders.is_empty()
@@ -139,6 +140,12 @@ pub fn Town.gap_ahead(self, index: BusIndex) -> Int {
 
 pub fn Town.gap_behind(self, index: BusIndex) -> Int { @gap_ahead((index + 1) % bus_count) }
 
+pub fn Town.is_bunched(self) -> Bool {
+  claim result == @is_all_within_one_stop()
+
+  max(@gap_ahead(0), max(@gap_ahead(1), @gap_ahead(2))) >= loop_length - stop_spacing
+}
+
 // Runs one second. `is_signalling` says whether the inspector's hand is up during it.
 pub fn Town.tick(edit self, is_signalling: Bool) {
   claim @now == old @now + 1 and @closures == old @closures
@@ -181,6 +188,9 @@ pub fn Town.tick(edit self, is_signalling: Bool) {
     every platform in @platforms { not strands_someone(before, @buses[i], platform, old @now) }
   }
 
+  claim @seconds_bunched == old @seconds_bunched + Int((old self).is_all_within_one_stop())
+
+  if @is_bunched() { @seconds_bunched += 1 }
   @work_doors()
   prove every i in 0..bus_count { @may_go(i) == (old self).is_due_out(i) }
 

@@ -3,7 +3,7 @@ import ./bus { Bus }
 import ./day { Day }
 import ./platform { Platform }
 import ./shift { Shift, seconds_between_records }
-import ./snapshot { Snapshot, Waiting, to_minutes }
+import ./snapshot { Snapshot, Waiting, nearest_minute, to_minutes }
 import ./spacing { Spacing }
 import ./town { Town }
 
@@ -22,6 +22,7 @@ pub data Outcome {
 spec fn Outcome.is_of(self, town: Town) -> Bool {
   @waiting.is_of(town)
     and @passenger_count == town.arrived_count()
+    and @bunched_minutes == nearest_minute(town.seconds_bunched)
     and if @passenger_count > 0 {
       @average_seconds == (town.queueing_time() + town.held_time()) / @passenger_count
     }
