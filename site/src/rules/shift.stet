@@ -3,7 +3,7 @@ import ./day { Day, day_seconds }
 import ./snapshot { Snapshot, minutes_waited }
 import ./town { Town }
 
-pub const seconds_between_records = 10
+const seconds_between_records = 10
 
 pub data Record { inspected: Snapshot, uninspected: Snapshot }
 

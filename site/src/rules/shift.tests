@@ -3,7 +3,7 @@ test "an inspector who does nothing changes nothing, and the buses bunch" {
   shift.run_out()
   expect shift.inspected == shift.uninspected and shift.holds.is_empty()
   expect shift.records.all(record => record.minutes_saved() == 0)
-  expect shift.records[1080].uninspected.is_bunched()
+  expect shift.uninspected.is_bunched()
 }
 
 test "the comparison day is the same whatever the inspector does" {
@@ -48,5 +48,5 @@ test "the day ends on time, even if the first bus is never released" {
   expect shift.records[1080].minutes_saved() < 0
 }
 
-expect not Shift(:monday).records[0].inspected.is_bunched()
-expect Shift(:friday).records[0].inspected.is_bunched()
+expect not Shift(:monday).inspected.is_bunched()
+expect Shift(:friday).inspected.is_bunched()

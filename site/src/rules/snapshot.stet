@@ -1,5 +1,4 @@
 // What a town looks like at one moment. The map and the time chart are drawn from these.
-import ./route { loop_length, stop_spacing }
 import ./town { Town }
 
 // Each part is rounded by itself, so that the figures on the page add up.
@@ -74,9 +73,4 @@ pub spec fn Snapshot.shows(self, town: Town) -> Bool {
     and every i, platform in town.platforms {
       @queue_sizes[i] == platform.arrived - platform.boarded
     }
-}
-
-// Whether all three buses are within one stop of each other.
-pub fn Snapshot.is_bunched(self) -> Bool {
-  @buses.any(bus => bus.gap_ahead >= loop_length - stop_spacing)
 }

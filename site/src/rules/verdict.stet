@@ -2,8 +2,8 @@
 import ./bus { Bus }
 import ./day { Day }
 import ./platform { Platform }
-import ./shift { Shift, seconds_between_records }
-import ./snapshot { Snapshot, Waiting, nearest_minute, to_minutes }
+import ./shift { Shift }
+import ./snapshot { Waiting, nearest_minute, to_minutes }
 import ./spacing { Spacing }
 import ./town { Town }
 
@@ -28,7 +28,7 @@ spec fn Outcome.is_of(self, town: Town) -> Bool {
     }
 }
 
-fn Outcome.new(town: Town, history: [Snapshot]) -> Outcome {
+fn Outcome.new(town: Town) -> Outcome {
   claim result.is_of(town)
 
   waits = each_wait(town)
@@ -37,9 +37,7 @@ fn Outcome.new(town: Town, history: [Snapshot]) -> Outcome {
     waiting: Waiting(town),
     average_seconds: if waits.is_empty() { 0 } else { waits.sum() / waits.size },
     longest_seconds: waits.max() else 0,
-    bunched_minutes: to_minutes(
-      history.count(moment => moment.is_bunched()) * seconds_between_records
-    ),
+    bunched_minutes: to_minutes(town.seconds_bunched),
   }
 }
 
@@ -104,8 +102,8 @@ pub fn Verdict.new(shift: Shift) -> Verdict {
   claim result.inspected.is_of(shift.inspected) and result.uninspected.is_of(shift.uninspected)
 
   Verdict {
-    inspected: Outcome(shift.inspected, shift.records.map(record => record.inspected)),
-    uninspected: Outcome(shift.uninspected, shift.records.map(record => record.uninspected)),
+    inspected: Outcome(shift.inspected),
+    uninspected: Outcome(shift.uninspected),
     minutes_saved: shift.minutes_saved(),
     mabel_minutes: saved_by_mabel(shift.day),
   }

@@ -12,7 +12,7 @@ test "an outcome counts people who are home, held aboard and still queueing" {
   ]
   var town = Town(Scenario { passengers, closures: [], starts: [800, 450, 150] })
   for _ in 0..300 { town.tick(true) }
-  expect Outcome(town, []) == Outcome {
+  expect Outcome(town) == Outcome {
     passenger_count: 3,
     waiting: Waiting { queued_minutes: 3, held_minutes: 4 },
     average_seconds: (50 + 265 + 150) / 3,

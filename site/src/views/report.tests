@@ -14,7 +14,7 @@ test "the report's figures match a count of heads" {
     "All waiting | 9,046 min | 8,256 min",
     "Average wait | 10 min 40 s | 9 min 44 s",
     "Longest wait | 26 min 31 s | 27 min 29 s",
-    "All three bunched | 144 min | 129 min",
+    "All three bunched | 144 min | 128 min",
   ]
   expect tab.has_text(css(".figures"), "the same 848 passengers")
 }
