@@ -88,3 +88,18 @@ test "letting go of the space bar after pausing doesn't end the pause" {
   tab.press("escape")
   expect not tab.is_visible("Tea break") and tab.attribute(css("#hold"), "aria-pressed") == "false"
 }
+
+test "a hold can be taken up again after a pause" {
+  tab = start_monday()
+  tab.key_down("space")
+  wait(2s)
+  tab.press("p")
+  tab.key_up("space")
+  tab.click("Back to work")
+  wait(750ms)
+  tab.key_down("space")
+  wait(3s)
+  expect is_red_at_post(tab)
+  helpers.clock_off(tab)
+  expect tab.count(css(".hold-mark")) == 1
+}
