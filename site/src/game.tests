@@ -1,5 +1,5 @@
-import test_tabs { css, open_tab, wait }
-import ./helpers { is_red_at_post, start_monday }
+import test_tabs { BrowserTab, css, open_tab, wait }
+import ./helpers { is_red_at_post, open_quietly, start_monday }
 
 with test_tabs
 
@@ -102,4 +102,39 @@ test "a hold can be taken up again after a pause" {
   expect is_red_at_post(tab)
   helpers.clock_off(tab)
   expect tab.count(css(".hold-mark")) == 1
+}
+
+type Interruption = p_key | pause_button | other_tab
+
+fn interrupt(tab: BrowserTab, how: Interruption) {
+  match how {
+    :p_key => tab.press("p")
+    :pause_button => tab.click("Pause")
+    :other_tab => {
+      tab.hide()
+      tab.show()
+    }
+  }
+}
+
+test "however and whenever the day is paused, there's time to take hold again" (
+  chosen: Pace,
+  breaks: [(u8, Interruption, Bool); 2],
+) {
+  set_time_limit(2m)
+  tab = open_quietly()
+  tab.click(chosen.label)
+  tab.click("Start the day")
+  tab.key_down("space")
+  for (hundredths, how, uses_escape) in breaks {
+    wait(10ms * Int(hundredths))
+    interrupt(tab, how)
+    tab.key_up("space")
+    if uses_escape { tab.press("escape") } else { tab.click("Back to work") }
+    wait(1900ms)
+    tab.key_down("space")
+  }
+
+  wait(1s)
+  expect is_red_at_post(tab)
 }
