@@ -18,7 +18,8 @@ only been tried in Chromium.
 - Keep the big button or the space bar down to hold a bus, and let go to send it on. You can press
   before the bus arrives. The gauge shows how it sits between the other two.
 - P pauses, and so does leaving the window. From there you can change the pace, start over, or clock
-  off and let the day finish without you.
+  off and let the day finish without you. If a bus is near your stop when you go back, the clock waits
+  until you press, for up to two seconds.
 - At the end, time charts show each bus's path with you and with no inspector, and the minutes that
   you saved. Point at a chart, move the slider or press Replay to see both towns at any moment.
 - You get a star for each third of what Mabel saved. She's the last inspector, and let each bus go

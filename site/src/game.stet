@@ -28,6 +28,7 @@ var grips = Set<Grip>()
 pub live is_signalling = @grips.size > 0
 pub live current = @shift.current()
 pub live spacing = Spacing(@shift.inspected)
+pub live is_bus_near = @spacing.distance <= near_distance
 
 pub fn open(day: Day) {
   @shift = Shift(day)
@@ -35,7 +36,15 @@ pub fn open(day: Day) {
 }
 
 pub fn play() {
+  if @phase == :paused and @is_bus_near { wait_for_grip() }
   if @phase is :briefing | :paused { enter(:playing) }
+}
+
+// A pause drops the signal, so the clock stays stopped while the player takes hold again.
+action wait_for_grip() {
+  restart if running
+
+  await race(() => await sleep(2s), () => { await until @is_signalling })
 }
 
 pub fn pause() {
@@ -63,13 +72,13 @@ fn enter(next: Phase) {
 }
 
 task run_clock {
-  run while @phase == :playing
+  run while @phase == :playing and not wait_for_grip.running
 
   var last_frame = await Window.next_frame()
   var seconds_due = 0.0
   while not @shift.is_over() {
     now = await Window.next_frame()
-    hurry = if @spacing.distance > near_distance { hurry_between_buses } else { 1.0 }
+    hurry = if @is_bus_near { 1.0 } else { hurry_between_buses }
 
     // A slow frame mustn't let a bus slip by, so only part of a long gap counts.
     seconds_due += min(now - last_frame, 250.0) / 1000.0 * @pace.rate * hurry

@@ -57,7 +57,7 @@ test "leaving the tab in the middle of a hold pauses the day, and drops the sign
   wait(10s)
   expect tab.is_visible("Tea break") and is_red_at_post(tab)
   tab.click("Back to work")
-  wait(1s)
+  wait(2s + 1s)
   expect not is_red_at_post(tab) and tab.is_focused(css("#hold"))
 }
 
@@ -104,6 +104,20 @@ test "a hold can be taken up again after a pause" {
   expect tab.count(css(".hold-mark")) == 1
 }
 
+test "after a pause, the clock waits only while a bus is near and the button is up" {
+  // The red bus is at the post at first, and three seconds later no bus is near.
+  (played, presses, waits) = each((0s, false, true), (0s, true, false), (3s, false, false))
+  tab = start_monday()
+  wait(played)
+  tab.press("p")
+  expect tab.has_text(css("dialog"), "two seconds to hold it") == (played == 0s)
+  before = tab.attribute(css(".map-bus.blue"), "transform")
+  tab.click("Back to work")
+  if presses { tab.key_down("space") }
+  wait(1s)
+  expect (tab.attribute(css(".map-bus.blue"), "transform") == before) == waits
+}
+
 type Interruption = p_key | pause_button | other_tab
 
 fn interrupt(tab: BrowserTab, how: Interruption) {
@@ -117,17 +131,14 @@ fn interrupt(tab: BrowserTab, how: Interruption) {
   }
 }
 
-test "however and whenever the day is paused, there's time to take hold again" (
-  chosen: Pace,
-  breaks: [(u8, Interruption, Bool); 2],
-) {
-  set_time_limit(2m)
+test "however and whenever the day is paused, there's time to take hold again" {
+  (chosen, how, played) = (each(Pace.all), each(Interruption.all), each(0s, 500ms, 2s))
   tab = open_quietly()
   tab.click(chosen.label)
   tab.click("Start the day")
   tab.key_down("space")
-  for (hundredths, how, uses_escape) in breaks {
-    wait(10ms * Int(hundredths))
+  for uses_escape in [false, true] {
+    wait(played)
     interrupt(tab, how)
     tab.key_up("space")
     if uses_escape { tab.press("escape") } else { tab.click("Back to work") }

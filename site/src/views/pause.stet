@@ -10,6 +10,11 @@ pub view PauseDialog() {
       <p>
         "The clock has stopped at {words.clock(game.shift.now())}. If you clock off early, the buses finish the day without you."
       </p>
+      if game.is_bus_near {
+        <p>
+          "A bus is at or near your stop. When you go back, you’ll have two seconds to hold it."
+        </p>
+      }
       <PaceChoice/>
       <div class="row">
         <button class="primary" autofocus on.click={game.play()}>"Back to work"</button>
