@@ -149,3 +149,17 @@ test "however and whenever the day is paused, there's time to take hold again" {
   wait(1s)
   expect is_red_at_post(tab)
 }
+
+test "the browser asks before a reload just when a day is half played" {
+  reached = each(Phase.all)
+  tab = open_quietly()
+  if reached != :briefing {
+    tab.click("Start the day")
+    wait(5s)
+  }
+
+  if reached == :paused { tab.press("p") }
+  if reached == :report { helpers.clock_off(tab) }
+  tab.reload()
+  expect tab.browser_messages().has("Leave site?") == (reached is :playing | :paused)
+}
