@@ -26,7 +26,7 @@ only been tried in Chromium.
   just after the gauge turned green. She can be beaten on every day.
 
 The browser remembers your best score for each day, and whether you've muted the sound. It doesn't
-keep a day that's half played.
+keep a day that's half played, so it asks before you reload or leave during one.
 
 ## The rules, and how they're checked
 

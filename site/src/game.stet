@@ -1,4 +1,5 @@
 // The state of the game, and the clock that drives it.
+import router
 import ./logbook
 import ./rules/day { Day }
 import ./rules/shift { Shift }
@@ -98,4 +99,10 @@ task pause_when_away {
     await Window.wait_for(["blur", "visibilitychange"])
     pause()
   }
+}
+
+task ask_before_losing_day {
+  run while @phase is :playing | :paused
+
+  await router.ask_before_leaving("Leave, and lose the day so far?")
 }
