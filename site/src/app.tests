@@ -1,5 +1,5 @@
-import test_tabs { css, open_tab, wait }
-import ./helpers { is_red_at_post, start_monday }
+import test_tabs { css, open_tab, role, wait }
+import ./helpers { is_red_at_post, reach, start_monday }
 
 with test_tabs
 
@@ -26,6 +26,31 @@ test "the space bar holds the bus after another button has been clicked, and doe
   tab.key_up("space")
   wait(1s)
   expect tab.is_visible("Mute") and not is_red_at_post(tab)
+}
+
+test "every tooltip on every screen can be read with the pointer, and with the keyboard" {
+  tab = reach(each(game.Phase.briefing, game.Phase.playing, game.Phase.report))
+  (body, boxes) = (tab.bounding_box(css("body")), tab.bounding_boxes(css("[data-tip]")))
+  var pointed = List<Text>(), tabbed = List<Text>()
+  for box in boxes {
+    (x, y) = (box.x + box.width / 2.0, box.y + box.height / 2.0)
+    tab.point_at(css("body"), x - body.x, y - body.y)
+    wait(500ms)
+    pointed += tab.texts(role(:tooltip))
+  }
+
+  expect pointed.size == boxes.size
+
+  // The Tab key goes on from the last click, so this starts it at the top of the page.
+  tab.click(css("h1"))
+  for _ in 0..30 {
+    if tabbed.size == boxes.size { break }
+    tab.press("tab")
+    wait(500ms)
+    tabbed += tab.texts(role(:tooltip))
+  }
+
+  expect tabbed == pointed
 }
 
 test "random clicks and keys never break the page" {

@@ -1,5 +1,5 @@
 import test_tabs { BrowserTab, css, open_tab, wait }
-import ./helpers { is_red_at_post, open_quietly, start_monday }
+import ./helpers { is_red_at_post, open_quietly, reach, start_monday }
 
 with test_tabs
 
@@ -152,14 +152,7 @@ test "however and whenever the day is paused, there's time to take hold again" {
 
 test "the browser asks before a reload just when a day is half played" {
   reached = each(Phase.all)
-  tab = open_quietly()
-  if reached != :briefing {
-    tab.click("Start the day")
-    wait(5s)
-  }
-
-  if reached == :paused { tab.press("p") }
-  if reached == :report { helpers.clock_off(tab) }
+  tab = reach(reached)
   tab.reload()
   expect tab.browser_messages().has("Leave site?") == (reached is :playing | :paused)
 }

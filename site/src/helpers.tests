@@ -1,4 +1,5 @@
 import test_tabs { BrowserTab, css, open_tab, wait }
+import ./game { Phase }
 import ./rules/day { Day }
 import ./rules/town { Town }
 
@@ -72,4 +73,14 @@ pub fn count_heads(signal_seconds: Int, until: Int = 10800) -> HeadCount {
   }
 
   count
+}
+
+// Opens Monday, and goes on as far as this phase.
+pub fn reach(phase: Phase) -> BrowserTab {
+  if phase == :briefing { return open_quietly() }
+  tab = start_monday()
+  wait(5s)
+  if phase == :paused { tab.press("p") }
+  if phase == :report { clock_off(tab) }
+  tab
 }
