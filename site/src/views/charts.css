@@ -8,7 +8,9 @@ path { vector-effect: non-scaling-stroke; stroke-width: 2; stroke-linejoin: roun
 .level { position: absolute; inset-inline: 0; border-top: 1px solid #8883 }
 .level span { position: absolute; right: calc(100% + 0.4rem); translate: 0 -50%; white-space: nowrap }
 .time { position: absolute; top: calc(100% + 0.35rem); translate: -50% }
-.marker { position: absolute; translate: -50% -90%; scale: 0.75; font-size: 1rem }
+
+/* A marker has a tooltip, so it lies above the area that follows the pointer. */
+.marker { position: absolute; z-index: 1; translate: -50% -90%; scale: 0.75; font-size: 1rem }
 
 .bus-path { fill: none }
 .upset-band { fill: #8882 }

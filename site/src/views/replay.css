@@ -23,7 +23,7 @@ figcaption { margin-block: 0.2rem 0.5rem }
 
 @media (width < 52rem) {
   .replay { display: flex; flex-direction: column }
-  .scrubber { position: sticky; top: 0; z-index: 1; padding-block: 0.5rem; background: var(--paper) }
+  .scrubber { position: sticky; top: 0; z-index: 2; padding-block: 0.5rem; background: var(--paper) }
   .charts { grid-template-rows: 16rem 16rem 11rem; gap: 0.75rem }
   .towns { grid-template: none / repeat(auto-fit, minmax(15rem, 1fr)); gap: 0.75rem }
 }

@@ -31,7 +31,7 @@ pub view Timeline(day: Day, time: Int) {
 pub view UpsetBadge(upset: Upset) {
   label = "{upset.cause.label} at {words.clock(upset.from)}"
 
-  <span class="upset-badge" role="img" aria-label={label} data-tip={label}>
+  <span class="upset-badge" role="img" tabindex="0" aria-label={label} data-tip={label}>
     match upset.cause {
       :school => <Icon name={icons.backpack}/>
       :market => <Icon name={icons.shopping_basket}/>
