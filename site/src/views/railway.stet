@@ -2,20 +2,22 @@
 import ./road
 import ../rules/day { Upset }
 import ../rules/route { crossing_offset }
+import ../rules/snapshot { Snapshot }
 
 const tunnel_y = 186
 const wagon_length = 32
 const wagon_count = 7
 
-// `train` is the one that's passing, if there is one.
-pub view Railway(train: Upset?, time: Int) {
-  // The rails are just past the nose of a waiting bus.
-  crossing = road.spot_at(crossing_offset + 19)
+// The rails are just past the nose of a waiting bus.
+const crossing = road.spot_at(crossing_offset + 19)
+const barrier_from_rails = 16.0
 
+// `train` is the one that's passing, if there is one.
+pub view Railway(train: Upset?, moment: Snapshot) {
   <g transform="translate({crossing.x} 0)">
     <path d="M0 0V{tunnel_y}" stroke="#a58b6a" stroke-width="18" stroke-dasharray="3 5"/>
     <path d="M-5 0V{tunnel_y}M5 0V{tunnel_y}" stroke="#3c434b" stroke-width="1.5"/>
-    if train is some(passing) { <Train passing={passing} time={time}/> }
+    if train is some(passing) { <Train passing={passing} time={moment.time}/> }
     <g transform="translate(0 {tunnel_y})">
       <path d="M-58 44q12 -52 58 -52t58 52q-58 12 -116 0z" fill="#9dc07f"/>
       <path
@@ -28,8 +30,8 @@ pub view Railway(train: Upset?, time: Int) {
     </g>
     <g
       class="barrier"
-      class.closed={train is not none}
-      transform="translate(16 {crossing.y - 19.0})"
+      class.closed={is_barrier_down(train, moment)}
+      transform="translate({barrier_from_rails} {crossing.y - 19.0})"
     >
       <g>
         <path d="M0 0v36" stroke="#fff" stroke-width="4"/>
@@ -40,12 +42,16 @@ pub view Railway(train: Upset?, time: Int) {
   </g>
 }
 
-view Train(passing: Upset, time: Int) {
-  journey = tunnel_y + wagon_count * wagon_length
-  front = tunnel_y - journey * (time - passing.from) / (passing.until - passing.from)
+fn is_barrier_down(train: Upset?, _moment: Snapshot) -> Bool { train is not none }
 
+fn engine_y(passing: Upset, time: Int) -> Int {
+  journey = tunnel_y + wagon_count * wagon_length
+  tunnel_y - journey * (time - passing.from) / (passing.until - passing.from)
+}
+
+view Train(passing: Upset, time: Int) {
   for wagon in 0..wagon_count {
-    y = front + wagon * wagon_length
+    y = engine_y(passing, time) + wagon * wagon_length
     if y > tunnel_y { continue }
     <rect
       class.engine={wagon == 0}

@@ -1,5 +1,7 @@
 import test_tabs { css }
 import ../helpers { clock_off, open_quietly }
+import ../rules/day { Day }
+import ../rules/town { Closure, Scenario, Town }
 
 test "the barrier waits for a bus that's already on its way over" with test_tabs {
   tab = open_quietly()
@@ -12,5 +14,34 @@ test "the barrier waits for a bus that's already on its way over" with test_tabs
     tab.type("Time of day", "{record}")
     expect tab.attribute(css("#inspected-map .map-bus.yellow"), "transform") == "translate({x} 80)"
     expect tab.count(css("#inspected-map .barrier.closed")) == Int(is_down)
+  }
+}
+
+test "wherever the buses are when a train comes, none is drawn through the barrier or the train" (
+  steps_short: [u8; 3],
+  due: u8,
+  choice: u8,
+) {
+  trains = Day.all.flat_map(day => day.upsets()).filter(upset => upset.cause == :train)
+  like = trains[choice % trains.size]
+  passing = Upset { ..like, from: due % 100, until: like.until - like.from + due % 100 }
+  starts = steps_short.map(steps => Size(crossing_offset - Int(steps % 50))).sorted().reversed()
+  closures: List<Closure> = [Closure { from: passing.from, until: passing.until }]
+  var town = Town(Scenario { passengers: [], closures, starts })
+  for now in 0..=passing.until {
+    moment = Snapshot(town)
+    is_down = is_barrier_down(if passing.covers(now) { passing } else { none }, moment)
+    is_train_at_road = passing.covers(now) and F64(engine_y(passing, now)) < crossing.y + 12.0
+    if is_train_at_road { expect is_down }
+    if not passing.covers(now) { expect not is_down }
+
+    // A bus is 40 pixels long and 24 wide. The barrier is 4 wide, and a train is 18.
+    for index in 0..3 {
+      from_rails = road.spot_at(road.drawn_position(moment.buses, index)).x - crossing.x
+      if is_down { expect (from_rails - barrier_from_rails).abs() >= 20.0 + 2.0 }
+      if is_train_at_road { expect from_rails.abs() >= 20.0 + 9.0 }
+    }
+
+    town.tick(false)
   }
 }

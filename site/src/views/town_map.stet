@@ -23,7 +23,7 @@ pub view TownMap(day: Day, moment: Snapshot, has_inspector: Bool) {
     aria-label="A map of the loop, with its buses and queues"
   >
     <Scenery/>
-    <Railway train={@train} time={moment.time}/>
+    <Railway train={@train} moment={moment}/>
     for stop in Stop.all {
       <Queue stop={stop} size={moment.queue_sizes[Int(stop)]}/>
     }
