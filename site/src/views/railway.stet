@@ -1,12 +1,15 @@
 // The railway comes out of a tunnel and crosses the top of the loop.
 import ./road
 import ../rules/day { Upset }
-import ../rules/route { crossing_offset }
+import ../rules/route { crossing_offset, loop_length }
 import ../rules/snapshot { Snapshot }
 
 const tunnel_y = 186
 const wagon_length = 32
 const wagon_count = 7
+
+// A train comes out this long after the crossing shuts, so that a whole bunch can get clear.
+const seconds_in_tunnel = 25
 
 // The rails are just past the nose of a waiting bus.
 const crossing = road.spot_at(crossing_offset + 19)
@@ -42,11 +45,21 @@ pub view Railway(train: Upset?, moment: Snapshot) {
   </g>
 }
 
-fn is_barrier_down(train: Upset?, _moment: Snapshot) -> Bool { train is not none }
+// The barrier waits for any bus that has beaten the train, and isn't yet drawn clear of it.
+fn is_barrier_down(train: Upset?, moment: Snapshot) -> Bool {
+  for index, bus in moment.buses {
+    steps_past = bus.position % loop_length - crossing_offset
+    set_back = bus.position - road.drawn_position(moment.buses, index)
+    if 0 < steps_past <= road.bus_length + set_back { return false }
+  }
+
+  train is not none
+}
 
 fn engine_y(passing: Upset, time: Int) -> Int {
   journey = tunnel_y + wagon_count * wagon_length
-  tunnel_y - journey * (time - passing.from) / (passing.until - passing.from)
+  start = passing.from + seconds_in_tunnel
+  tunnel_y - journey * (time - start) / (passing.until - start)
 }
 
 view Train(passing: Upset, time: Int) {

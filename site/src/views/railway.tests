@@ -17,15 +17,7 @@ test "the barrier waits for a bus that's already on its way over" with test_tabs
   }
 }
 
-test "wherever the buses are when a train comes, none is drawn through the barrier or the train" (
-  steps_short: [u8; 3],
-  due: u8,
-  choice: u8,
-) {
-  trains = Day.all.flat_map(day => day.upsets()).filter(upset => upset.cause == :train)
-  like = trains[choice % trains.size]
-  passing = Upset { ..like, from: due % 100, until: like.until - like.from + due % 100 }
-  starts = steps_short.map(steps => Size(crossing_offset - Int(steps % 50))).sorted().reversed()
+fn expect_no_collision(starts: List<Size>, passing: Upset) {
   closures: List<Closure> = [Closure { from: passing.from, until: passing.until }]
   var town = Town(Scenario { passengers: [], closures, starts })
   for now in 0..=passing.until {
@@ -37,11 +29,29 @@ test "wherever the buses are when a train comes, none is drawn through the barri
 
     // A bus is 40 pixels long and 24 wide. The barrier is 4 wide, and a train is 18.
     for index in 0..3 {
-      from_rails = road.spot_at(road.drawn_position(moment.buses, index)).x - crossing.x
+      spot = road.spot_at(road.drawn_position(moment.buses, index))
+      if spot.y > road.middle_y { continue }  // The railway only crosses the top of the loop.
+      from_rails = spot.x - crossing.x
       if is_down { expect (from_rails - barrier_from_rails).abs() >= 20.0 + 2.0 }
       if is_train_at_road { expect from_rails.abs() >= 20.0 + 9.0 }
     }
 
     town.tick(false)
   }
+}
+
+test "wherever the buses are when a train comes, none is drawn through the barrier or the train" (
+  steps_short: [u8; 3],
+  due: u8,
+  choice: u8,
+) {
+  trains = Day.all.flat_map(day => day.upsets()).filter(upset => upset.cause == :train)
+  like = trains[choice % trains.size]
+  passing = Upset { ..like, from: due % 100, until: like.until - like.from + due % 100 }
+  starts = steps_short.map(steps => Size(crossing_offset - Int(steps % 50))).sorted().reversed()
+  expect_no_collision(starts, passing)
+}
+
+test "the tightest bunch gets clear of the fastest train, though it only just beat it" {
+  expect_no_collision([417, 417, 417], Upset { cause: :train, from: 8, until: 248, crowd: 0 })
 }

@@ -20,9 +20,9 @@ test "the crossing closes for the train that the news promised" {
   wait(24s)
   expect tab.is_visible("The crossing is shut!") and tab.count(css(".barrier.closed")) == 1
 
-  // By second 840 the engine has gone half of its 410 pixels from the tunnel.
+  // The engine goes 410 pixels from the tunnel between seconds 745 and 960, and this is 840.
   wait(2270ms)
-  expect tab.attribute(css(".engine"), "y") == "{186 - 205}"
+  expect tab.attribute(css(".engine"), "y") == "{186 - 410 * 95 / 215}"
 }
 
 test "the Pause button stops the clock" {
