@@ -18,6 +18,12 @@ pub fn record(day: Day, minutes_saved: Int) {
 }
 
 fn Logbook.best_on(self, day: Day) -> Int? {
+  claim if result is some(minutes_saved) {
+    @bests.has(Best { day, minutes_saved })
+  } else {
+    every best in @bests { best.day != day }
+  }
+
   @bests.first_where(best => best.day == day)?.minutes_saved
 }
 

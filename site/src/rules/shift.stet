@@ -24,7 +24,11 @@ pub fn Record.minutes_saved(self) -> Int {
   @uninspected.waiting.minutes() - @inspected.waiting.minutes()
 }
 
-pub data Hold { key from: Int, until: Int }
+pub data Hold { key from: Int, until: Int } where from < until
+
+spec fn is_marked(holds: [Hold], second: Int) -> Bool {
+  any hold in holds { hold.from <= second < hold.until }
+}
 
 pub type Shift {
   pub readonly day: Day,
@@ -47,7 +51,7 @@ pub type Shift {
 
 pub fn Shift.new(day: Day) -> Shift {
   claim result.day == day and result.inspected == Town(day.scenario())
-  claim result.uninspected == result.inspected
+  claim result.uninspected == result.inspected and result.holds.is_empty()
 
   start = Town(day.scenario())
   Shift { day, inspected: start, uninspected: start, records: [record_of(start, start)] }
@@ -101,6 +105,13 @@ pub fn Shift.tick(edit self, is_signalling: Bool) {
     identical(self, old self)
   }
 
+  // The holds that are marked on the chart cover just the seconds in which a bus was held.
+  claim every second: Int {
+    is_marked(@holds, second)
+      == (is_marked(old @holds, second)
+        or (@inspected.is_holding and old @inspected.now <= second < @inspected.now))
+  }
+
   // So an inspector who never signals saves exactly nothing.
   claim if old @inspected == old @uninspected and not is_signalling {
     @inspected == @uninspected and @saving() == 0
@@ -125,6 +136,10 @@ fn add_held_second(edit holds: List<Hold>, second: Int) {
 // Lets the rest of the day pass with no more holds.
 pub fn Shift.run_out(edit self) {
   claim @inspected.now == 3 * 60 * 60
+  claim @holds == old @holds
+  claim every i, bus in @inspected.buses {
+    bus.seconds_held == (old @inspected).buses[i].seconds_held
+  }
 
   while not @is_over() { @tick(false) }
 }

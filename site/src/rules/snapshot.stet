@@ -68,7 +68,9 @@ pub spec fn Snapshot.shows(self, town: Town) -> Bool {
     and @buses.size == town.buses.size
     and @queue_sizes.size == town.platforms.size
     and every i, bus in town.buses {
-      @buses[i].position == bus.position and @buses[i].rider_count == bus.riders.size
+      @buses[i].position == bus.position
+        and @buses[i].rider_count == bus.riders.size
+        and @buses[i].gap_ahead == town.position_ahead(i) - bus.position
     }
     and every i, platform in town.platforms {
       @queue_sizes[i] == platform.arrived - platform.boarded

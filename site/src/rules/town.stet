@@ -127,6 +127,11 @@ pub fn Town.held_count(self) -> Int {
 
 pub fn is_at_post(bus: Bus) -> Bool { stop_at(bus.position) == post }
 
+// Where the bus that this one follows is, counted in the same laps.
+pub spec fn Town.position_ahead(self, index: BusIndex) -> Int {
+  if index == 0 { @buses[2].position + loop_length } else { @buses[index - 1].position }
+}
+
 // The distance from a bus to the one that it follows.
 pub fn Town.gap_ahead(self, index: BusIndex) -> Int {
   ahead = if index == 0 {

@@ -1,5 +1,5 @@
 // The figures by which a day's work is judged.
-import ./bus { Bus }
+import ./bus { Bus, Rider }
 import ./day { Day }
 import ./platform { Platform }
 import ./shift { Shift }
@@ -25,7 +25,28 @@ spec fn Outcome.is_of(self, town: Town) -> Bool {
     and @bunched_minutes == nearest_minute(town.seconds_bunched)
     and if @passenger_count > 0 {
       @average_seconds == (town.queueing_time() + town.held_time()) / @passenger_count
+        and someone_waited(town, @longest_seconds)
+        and not someone_waited(town, @longest_seconds + 1)
     }
+}
+
+// Whether anyone who is queueing, riding or home has waited for at least this long.
+spec fn someone_waited(town: Town, seconds: Int) -> Bool {
+  any platform in town.platforms { someone_queued(platform, town.now, seconds) }
+    or any bus in town.buses { someone_carried_waited(bus, seconds) }
+}
+
+spec fn someone_queued(platform: Platform, now: Int, seconds: Int) -> Bool {
+  any person in platform.queue() { now - person.arrives_at >= seconds }
+}
+
+spec fn someone_carried_waited(bus: Bus, seconds: Int) -> Bool {
+  any rider in bus.riders { has_waited(rider, seconds) }
+    or any trip in bus.trips { has_waited(trip.rider, seconds) }
+}
+
+spec fn has_waited(rider: Rider, seconds: Int) -> Bool {
+  rider.boarded_at - rider.passenger.arrives_at + rider.seconds_held >= seconds
 }
 
 fn Outcome.new(town: Town) -> Outcome {
@@ -45,6 +66,9 @@ fn Outcome.new(town: Town) -> Outcome {
 fn each_wait(town: Town) -> List<Int> {
   claim result.size == town.arrived_count()
   claim result.sum() == town.queueing_time() + town.held_time()
+  claim every least: Int {
+    result.any(wait => wait >= least) == someone_waited(town, least)
+  }
 
   var waits = List<Int>()
   for at, platform in town.platforms {
@@ -53,6 +77,9 @@ fn each_wait(town: Town) -> List<Int> {
     invariant waits.size
       == done.sum(each => Int(each.arrived)) - done.sum(each => Int(each.boarded))
     invariant waits.sum() == done.sum(each => each.queueing_time(town.now))
+    invariant every least: Int {
+      waits.any(wait => wait >= least) == any each in done { someone_queued(each, town.now, least) }
+    }
 
     waits.append(waits_at(platform, town.now))
   }
@@ -67,6 +94,11 @@ fn each_wait(town: Town) -> List<Int> {
       == queueing.sum()
         + done.sum(each => each.queueing_time())
         + done.sum(each => each.seconds_held)
+    invariant every least: Int {
+      waits.any(wait => wait >= least)
+        == (queueing.any(wait => wait >= least)
+          or any each in done { someone_carried_waited(each, least) })
+    }
 
     waits.append(waits_for(bus))
   }
@@ -78,6 +110,9 @@ fn each_wait(town: Town) -> List<Int> {
 fn waits_at(platform: Platform, now: Size) -> List<Int> {
   claim result.size == platform.arrived - platform.boarded
   claim result.sum() == platform.queueing_time(now)
+  claim every least: Int {
+    result.any(wait => wait >= least) == someone_queued(platform, now, least)
+  }
 
   platform.queue().map(person => Int(now) - person.arrives_at)
 }
@@ -85,6 +120,9 @@ fn waits_at(platform: Platform, now: Size) -> List<Int> {
 fn waits_for(bus: Bus) -> List<Int> {
   claim result.size == bus.riders.size + bus.trips.size
   claim result.sum() == bus.queueing_time() + bus.seconds_held
+  claim every least: Int {
+    result.any(wait => wait >= least) == someone_carried_waited(bus, least)
+  }
 
   bus.riders.map(rider => rider.seconds_waited())
     + bus.trips.map(trip => trip.rider.seconds_waited())
