@@ -11,6 +11,21 @@ only been tried in Chromium.
     stet test           # runs the tests
     stet prove          # proves the claims
 
+## Questions for the owner
+
+- **Should a day outlast the page?** Only best scores are kept. A half-played day is lost on a reload,
+  after a warning that some phones don't show. A finished day's charts are lost with no warning, on a
+  reload or when another day is picked. Saving each day's holds would let the page rebuild both.
+- **Should the minutes saved be rounded just once?** Each part is rounded so that the table adds up,
+  which can show a loss of 3 min 52 s as 5 minutes. Rounding once would be within 30 seconds, but the
+  table could be a minute out, and so could Mabel's scores and the saved ones.
+- **Should any other time aboard count as waiting?** Only a hold does. So riders lose nothing at the
+  crossing or in a bunch, nor in the 8 seconds or fewer that a released bus waits for someone in its
+  door. Counting those would change every score.
+- **Should a small phone show everything at once?** On its side, or under about 640 pixels high, the
+  player has to scroll between the button and the clock, and can't see all of both pictures. Fitting
+  them would mean shrinking them a lot, or dropping one.
+
 ## How to play
 
 - Pick one of the five days. Each runs from 2:00 to 5:00, which takes three or four minutes at the
@@ -40,13 +55,14 @@ places that are in order.
 | Passengers board in arrival order. | In each second, the first bus at a stop takes the head of its queue just if it has room, its door is free and nobody is getting off. Nobody left in the queue came earlier, and people who come in the same second keep their order. Nobody boards before they've arrived. A bus with room never drives away from someone who has come. | |
 | A bus is never over capacity. | No bus ever has more than 30 riders. | |
 | People get off at their own stops. | Every finished trip ended at the rider's stop, and nobody is carried past theirs. Those who are riding or home are the very people who left the queues, each once, with their own times and stops. A finished trip never changes. | That trips do finish. The claims say what each second brings, and not how long a journey can take. |
-| The signal holds a bus. | A hold begins just when the signal is up and a bus would otherwise have left your stop, and ends just when the signal does. During it, the buses at your stop don't move. | The list of holds that's marked on the chart, and the seconds and people that the close-up counts. |
-| Buses keep to the road's rules. | No bus overtakes, passes a closed crossing, or leaves your stop before it has been first in line there for 35 seconds. A bus that's first in line, has finished at the door and has stayed long enough always moves, unless a train or your signal stops it. | That the crossing is closed just when the day has a train. |
-| Time held aboard counts as waiting. | Each second of a hold is added to the wait of each rider at your stop who is going further, including one who has just boarded. Nobody else's held time ever changes. The time in queues starts at nothing, and each second adds one for each person who's left in a queue. The report's average is all of that time, over everyone who has come. | The longest wait, and the time that the buses were bunched. |
+| The signal holds a bus. | A hold begins just when the signal is up and a bus would otherwise have left your stop, and ends just when the signal does. During it, the buses at your stop don't move. The chart's list of holds covers just the seconds that were held, and nobody is held once you've clocked off. | The seconds and people that the close-up counts. |
+| Buses keep to the road's rules. | No bus overtakes, passes a closed crossing, or leaves your stop before it has been first in line there for 35 seconds. A bus that's first in line, has finished at the door and has stayed long enough always moves, unless a train or your signal stops it. | That the crossing is closed just when the day has a train, and that the map draws no bus through the barrier or the train. |
+| Time held aboard counts as waiting. | Each second of a hold is added to the wait of each rider at your stop who is going further, including one who has just boarded. Nobody else's held time ever changes. The time in queues starts at nothing, and each second adds one for each person who's left in a queue. The report's average is all of that time, over everyone who has come, and its longest wait is the longest of anyone who's queueing, riding or home. | |
+| The report says how long the buses were bunched. | It's the seconds that began with all three within one stop of each other, to the nearest minute. | |
 | The comparison day has the same passengers. | The two towns start the same, and always have the same clock, the same trains, and the same passengers arriving at the same times. The second always runs as if there were no signal, and nobody is held in it. Until you signal, they stay the same and you've saved exactly nothing. | Making each day's passengers and crowds. |
-| The result is the minutes saved. | They're the second town's minutes of waiting less yours, and within a minute and a half of the exact figure. The running score, the chart, the headline and the best score get them from one function. The charts' record for each tenth second has both towns' positions, loads, queues and waiting as they were then, and never changes. | That the page shows and saves that figure. |
+| The result is the minutes saved. | They're the second town's minutes of waiting less yours, and within a minute and a half of the exact figure. The running score, the chart, the headline and the best score get them from one function. The charts' record for each tenth second has both towns' positions, gaps, loads, queues and waiting as they were then, and never changes. | That the page shows and saves that figure. |
 | There's a star for each third of Mabel's saving. | Just how many stars each saving earns. Saving nothing, or less, earns none. | That Mabel earns her scores, that she can be beaten, and the gauge's advice. |
-| The best score is remembered. | A score replaces a day's best just if it's better, and the other days keep theirs. | Keeping it in the browser. |
+| The best score is remembered. | A score replaces a day's best just if it's better, and the other days keep theirs. The best that's looked up for a day is that day's own. | Keeping it in the browser. |
 
 All that the page draws, and its buttons, keys and clock, are only tested. The tests compare its totals
 with a count of heads in each second, and its charts with the buses' positions. No test listens to the
@@ -65,7 +81,7 @@ The brief left these open, and this is how they were decided:
   bus count as held, and so does someone who boards one.
 - Counting stops at 5:00. Anyone who's still in a queue has waited until then.
 - Queueing and held time are each rounded to the minute, so that the figures on the page add up.
-- "All three bunched" is the time for which the three buses were within one stop of each other.
+- The map sets the buses of a bunch apart, so its barrier waits for one that has just beaten a train.
 - A day has the same passengers each time that it's played, so scores can be compared.
 
 ## The code
