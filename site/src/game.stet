@@ -33,6 +33,7 @@ pub live is_bus_near = @spacing.distance <= near_distance
 
 pub fn open(day: Day) {
   @shift = Shift(day)
+  wait_for_grip.stop()
   enter(:briefing)
 }
 

@@ -118,6 +118,16 @@ test "after a pause, the clock waits only while a bus is near and the button is 
   expect (tab.attribute(css(".map-bus.blue"), "transform") == before) == waits
 }
 
+test "a new day doesn't wait out the last one's pause" {
+  tab = start_monday()
+  for label in ["Pause", "Back to work", "Pause", "Start over", "Start the day"] {
+    tab.click(label)
+  }
+
+  wait(2s)
+  expect not is_red_at_post(tab)
+}
+
 type Interruption = p_key | pause_button | other_tab
 
 fn interrupt(tab: BrowserTab, how: Interruption) {
