@@ -11,21 +11,6 @@ only been tried in Chromium.
     stet test           # runs the tests
     stet prove          # proves the claims
 
-## Questions for the owner
-
-- **Should a day outlast the page?** Only best scores are kept. A half-played day is lost on a reload,
-  after a warning that some phones don't show. A finished day's charts are lost with no warning, on a
-  reload or when another day is picked. Saving each day's holds would let the page rebuild both.
-- **Should the minutes saved be rounded just once?** Each part is rounded so that the table adds up,
-  which can show a loss of 3 min 52 s as 5 minutes. Rounding once would be within 30 seconds, but the
-  table could be a minute out, and so could Mabel's scores and the saved ones.
-- **Should any other time aboard count as waiting?** Only a hold does. So riders lose nothing at the
-  crossing or in a bunch, nor in the 8 seconds or fewer that a released bus waits for someone in its
-  door. Counting those would change every score.
-- **Should a small phone show everything at once?** On its side, or under about 640 pixels high, the
-  player has to scroll between the button and the clock, and can't see all of both pictures. Fitting
-  them would mean shrinking them a lot, or dropping one.
-
 ## How to play
 
 - Pick one of the five days. Each runs from 2:00 to 5:00, which takes three or four minutes at the
@@ -79,10 +64,29 @@ The brief left these open, and this is how they were decided:
   seconds at the other stops.
 - Buses don't overtake, and people board only the first in line. Riders who are stuck behind a held
   bus count as held, and so does someone who boards one.
+- Only a hold counts as waiting aboard. Riders lose nothing in a bunch, nor in the 8 seconds or fewer
+  that a released bus waits for someone in its door.
 - Counting stops at 5:00. Anyone who's still in a queue has waited until then.
-- Queueing and held time are each rounded to the minute, so that the figures on the page add up.
+- Queueing and held time are each rounded to the minute, so that the figures on the page add up. A
+  table that adds up matters more than one minute in thousands.
 - The map sets the buses of a bunch apart, so its barrier waits for one that has just beaten a train.
 - A day has the same passengers each time that it's played, so scores can be compared.
+- Only best scores outlast the page. A half-played day and a finished day's charts don't.
+- A phone must show the whole game at once, since a player with a thumb on the button can't scroll.
+- A gap that would read "8.0 stops" is "a full lap". The gauge's needle never hides its words.
+
+## On a phone
+
+This holds upright from 360 by 640 up, and sideways from 640 by 360 up. A desktop keeps its layout.
+
+- During play, these are wholly on the screen, and none covers another: the clock, the timeline and its
+  news, Pause, Mute, the map, the close-up with its speech bubble, the gauge and its advice, the hold
+  button, and the minutes saved or lost with the target.
+- The title, the dials and the two towns' totals go to make room. The pictures shrink but aren't
+  cropped, and the map is at least 224 pixels wide. The hold button is at least 44 pixels high, and
+  doesn't shift when the words around it change.
+- Before play, "Start the day" is wholly on the first screen. The rest of that screen may scroll, as may
+  the report.
 
 ## The code
 
