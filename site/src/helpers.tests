@@ -18,6 +18,16 @@ pub fn start_monday() -> BrowserTab {
   tab
 }
 
+// Starts Monday with the button down, and leaves it down. A frame is 8 of the town's seconds.
+pub fn hold_monday_until(second: Int) -> BrowserTab {
+  require second % 8 == 0
+
+  tab = start_monday()
+  tab.key_down("space")
+  wait(250ms * (second / 8) + 20ms)
+  tab
+}
+
 pub fn is_red_at_post(tab: BrowserTab) -> Bool {
   tab.attribute(css(".map-bus.red"), "transform") == "translate(380 410)"
 }

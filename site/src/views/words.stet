@@ -1,6 +1,6 @@
 // How times and distances are written.
 import ../rules/day { first_hour }
-import ../rules/route { stop_spacing }
+import ../rules/route { stop_count, stop_spacing }
 
 // The time on the town's clock, such as "3:05".
 pub fn clock(seconds: Int) -> Text {
@@ -10,7 +10,9 @@ pub fn clock(seconds: Int) -> Text {
 // This goes before "ahead" or "behind".
 pub fn gap(distance: Int) -> Text {
   stops = F64(distance) / F64(stop_spacing)
-  if stops < 0.2 { "just" } else { "{stops.to_fixed(1)} stops" }
+  if stops < 0.2 { return "just" }
+  rounded = stops.to_fixed(1)
+  if rounded == F64(stop_count).to_fixed(1) { "a full lap" } else { "{rounded} stops" }
 }
 
 pub fn minutes(count: Int) -> Text { "{count.with_commas()} min" }
@@ -20,4 +22,5 @@ pub fn duration(seconds: Int) -> Text { "{seconds / 60} min {(seconds % 60).zero
 expect duration(185) == "3 min 05 s"
 expect clock(0) == "2:00" and clock(3959) == "3:05" and clock(10800) == "5:00"
 expect gap(270) == "2.7 stops" and gap(0) == "just"
+expect gap(794) == "7.9 stops" and gap(each(795..=800)) == "a full lap"
 expect minutes(1234) == "1,234 min"
