@@ -30,5 +30,5 @@ button.hold[aria-pressed="true"] { background: var(--signal); box-shadow: 0 1px 
 .zones.here.send span:nth-child(2) { background: #23804b; color: #fff }
 .zones.here.overdue span:nth-child(3) { background: #f2b632 }
 
-.needle { position: absolute; inset-block: -4px 0; width: 3px; translate: -50%; background: var(--ink); box-shadow: 0 0 0 1px #fff }
-.needle::before { content: ""; position: absolute; top: -10px; left: -11px; width: 25px; height: 13px; border-radius: 4px; background: currentColor }
+/* The needle points down at the zones from above, so that it never crosses their words. */
+.needle { position: absolute; bottom: 100%; width: 22px; height: 15px; translate: -50%; background: currentColor; clip-path: polygon(0 0, 100% 0, 100% 35%, 50% 100%, 0 35%) }
