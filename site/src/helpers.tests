@@ -1,4 +1,4 @@
-import test_tabs { BrowserTab, css, open_tab, wait }
+import test_tabs { BrowserTab, css, open_blank_tab, open_tab, wait }
 import ./game { Phase }
 import ./rules/day { Day }
 import ./rules/town { Town }
@@ -6,6 +6,17 @@ import ./rules/town { Town }
 // Sound would need a real browser, and a low frame rate makes a long wait quick.
 pub fn open_quietly() -> BrowserTab {
   tab = open_tab("/")
+  tab.set_frame_rate(4)
+  tab.click("Mute")
+  tab
+}
+
+// A touch screen gets larger text and buttons from the look, and so needs more room.
+pub fn open_sized(width: Int, height: Int, has_touch: Bool) -> BrowserTab {
+  tab = open_blank_tab()
+  if has_touch { tab.add_touch_screen() }
+  tab.resize(width, height)
+  tab.visit("/")
   tab.set_frame_rate(4)
   tab.click("Mute")
   tab

@@ -16,7 +16,9 @@ pub view Figures(result: Verdict) {
   live table = data_table.table(figures_of(result), row => row.name, @columns)
 
   <section class="figures">
-    <data_table.Table table={@table} label="The day in figures" cards={false}/>
+    <data_table.Table table={@table} label="The day in figures" cards={false} class="totals">
+      view cell(row, field) { <span>{@table.cell_text(row, field)}</span> }
+    </data_table.Table>
     <p class="muted">
       "Both days had the same {result.inspected.passenger_count.with_commas()} passengers, who came to the same stops at the same times. The only difference was you. Waiting is time in a queue, plus time aboard a bus that you held or that was stuck behind one."
     </p>
