@@ -29,14 +29,49 @@ pub fn start_monday() -> BrowserTab {
   tab
 }
 
+pub fn start_day(day: Day) -> BrowserTab {
+  tab = open_quietly()
+  tab.click(css(".day.{day.name}"))
+  tab.click("Start the day")
+  tab
+}
+
 // Starts Monday with the button down, and leaves it down. A frame is 8 of the town's seconds.
 pub fn hold_monday_until(second: Int) -> BrowserTab {
   require second % 8 == 0
 
   tab = start_monday()
   tab.key_down("space")
-  wait(250ms * (second / 8) + 20ms)
+  wait(250ms * (second / 8))
   tab
+}
+
+// The clock only has minutes, so this reads the town's second from the timeline.
+pub fn second_shown(tab: BrowserTab) -> Int {
+  style = tab.attribute(css(".elapsed"), "style") else panic("the timeline has no style")
+  percent = style.replace("width: ", "").replace("%;", "").to_float() else panic("not a width")
+  (percent * 10800.0 / 100.0).round().to_int() else panic("not a number")
+}
+
+// Plays a day's opening. `spells` counts frames with the button down, then up, and so on. After each
+// frame, `check` gets a town that has run in step with the page's, and the seconds of the current hold.
+pub fn play_in_step(day: Day, spells: [Int], check: fn(BrowserTab, Town, Int)) {
+  tab = start_day(day)
+  var town = Town(day.scenario()), held_for = 0
+  for spell, frames in spells {
+    is_signalling = spell % 2 == 0
+    if is_signalling { tab.key_down("space") } else { tab.key_up("space") }
+    for _ in 0..frames {
+      is_bus_near = town.buses.any(bus => (bus.position + 25) % 800 <= 25)
+      for _ in 0..(if is_bus_near { 8 } else { 24 }) {
+        town.tick(is_signalling)
+        held_for = if town.is_holding { held_for + 1 } else { 0 }
+      }
+
+      wait(250ms)
+      check(tab, town, held_for)
+    }
+  }
 }
 
 pub fn is_red_at_post(tab: BrowserTab) -> Bool {

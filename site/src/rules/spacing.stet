@@ -14,6 +14,20 @@ pub data Spacing { bus: BusIndex, distance: Int, gap_ahead: Int, gap_behind: Int
 
 // Describes the bus that's first in line at the post, or else the one that will come next.
 pub fn Spacing.new(town: Town) -> Spacing {
+  spec position = Int(town.buses[result.bus].position)
+  spec follower = (result.bus + 1) % 3
+
+  // No bus is nearer to the post, and this one isn't stuck behind another.
+  claim 0 <= result.distance < loop_length and (position + result.distance) % loop_length == 0
+  claim every bus in town.buses {
+    every steps in 0..result.distance { (bus.position + steps) % loop_length != 0 }
+  }
+
+  claim result.gap_ahead > 0
+
+  claim result.gap_ahead == town.position_ahead(result.bus) - position
+  claim result.gap_behind == town.position_ahead(follower) - town.buses[follower].position
+
   var all = List<Spacing>()
   for bus in 0..bus_count {
     distance = (-Int(town.buses[bus].position)).floor_mod(loop_length)
@@ -36,6 +50,13 @@ pub fn Spacing.progress(self) -> Int {
 }
 
 pub fn Spacing.advice(self) -> Advice {
+  // A bus is too close just when it's within two stops of the one ahead, or nearer to that than to
+  // the one behind.
+  claim if @gap_ahead >= 0 {
+    (result == :hold) == (@gap_ahead < 200 or @gap_ahead < @gap_behind)
+      and (result == :overdue) == (38 * @gap_ahead >= 62 * max(@gap_behind, 200))
+  }
+
   if @progress() < send_from {
     :hold
   } else if @progress() < overdue_from {
@@ -43,4 +64,11 @@ pub fn Spacing.advice(self) -> Advice {
   } else {
     :overdue
   }
+}
+
+// The gauge can't keep the town at a standstill: it never says to hold a bus that has both the
+// others waiting behind it.
+pub proof fn never_holds_up_a_whole_bunch(town: Town) {
+  require every bus in town.buses { bus.position % loop_length == 0 }
+  claim if Spacing(town) returns spacing and spacing.advice() returns advice { advice == :overdue }
 }

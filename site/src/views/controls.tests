@@ -1,5 +1,7 @@
 import test_tabs { BrowserTab, css, wait }
-import ../helpers { hold_monday_until }
+import ../helpers { hold_monday_until, play_in_step, second_shown }
+import ../rules/day { Day }
+import ../rules/town { Town }
 
 with test_tabs
 
@@ -22,4 +24,58 @@ test "the needle points at each of the gauge's words from above, and covers none
   expect zone.x - 0.1 <= needle.x + needle.width / 2.0 < zone.x + zone.width
   expect needle.y + needle.height == zone.y
   expect not needle.overlaps(tab.bounding_box(css(".advice")))
+}
+
+test "after Red has been held, the gauge says to hold Blue, and names Blue's neighbours" {
+  tab = hold_monday_until(160)
+  tab.key_up("space")
+  wait(500ms)
+  expect second_shown(tab) == 192 and gauge_words(tab)[0] == "Blue is coming, too soon."
+  wait(3s)
+  expect second_shown(tab) == 384
+  expect gauge_words(tab)
+    == ["Blue is too close. Hold it.", "Yellow is 2.4 stops behind", "Red is 2.0 stops ahead"]
+}
+
+// What the gauge should say, worked out from the buses' positions alone.
+fn expected_words(town: Town) -> List<Text> {
+  at = town.buses.map(bus => Int(bus.position))
+
+  // The buses in the order that they drive, with the last also a lap on and the first a lap back.
+  names = ["Yellow", "Red", "Blue", "Yellow", "Red"]
+  line = [at[2] + 800, at[0], at[1], at[2], at[0] - 800]
+
+  // The next to leave the stop is the first of those that have left it least often.
+  next = [1, 2, 3].min_by(i => (line[i].ceil_div(800), i)) else panic("there are no buses")
+  (ahead, behind) = (line[next - 1] - line[next], line[next] - line[next + 1])
+  (coming, here) = if ahead < max(behind, 200) {
+    ("is coming, too soon.", "is too close. Hold it.")
+  } else if 38 * ahead < 62 * max(behind, 200) {
+    ("is coming, nicely spaced.", "is nicely spaced. Let it go.")
+  } else {
+    ("is coming, late.", "is late. Let it go!")
+  }
+
+  [
+    "{names[next]} {if line[next] % 800 == 0 { here } else { coming }}",
+    "{names[next + 1]} is {words.gap(behind)} behind",
+    "{names[next - 1]} is {words.gap(ahead)} ahead",
+  ]
+}
+
+test "in every frame, the gauge advises on the next bus to leave, and names its neighbours" {
+  set_time_limit(2m)
+
+  // Monday's buses come early, on time and late, and Friday's are in a bunch.
+  (day, advice_count) = each((Day.monday, 6), (Day.friday, 3))
+  var buses_seen = Set<Text>(), advice_seen = Set<Text>()
+  play_in_step(day, [10, 10, 5, 15, 20, 20, 20, 40], (tab, town, _) => {
+    expected = expected_words(town)
+    expect gauge_words(tab) == expected
+    (bus, advice) = expected[0].cut(' ')
+    buses_seen.add(bus)
+    advice_seen.add(advice else panic("there's no advice"))
+  })
+
+  expect buses_seen.size == 3 and advice_seen.size == advice_count
 }
