@@ -53,8 +53,9 @@ pub fn second_shown(tab: BrowserTab) -> Int {
   (percent * 10800.0 / 100.0).round().to_int() else panic("not a number")
 }
 
-// Plays a day's opening. `spells` counts frames with the button down, then up, and so on. After each
-// frame, `check` gets a town that has run in step with the page's, and the seconds of the current hold.
+// Plays a day's opening. `spells` counts frames with the button down, then up, and so on. After
+// each frame, `check` gets a town that has run in step with the page's, and the seconds of the
+// current hold.
 pub fn play_in_step(day: Day, spells: [Int], check: fn(BrowserTab, Town, Int)) {
   tab = start_day(day)
   var town = Town(day.scenario()), held_for = 0

@@ -121,3 +121,23 @@ pub proof fn holds_only_a_leaving_bus(town: Town) {
     }
   }
 }
+
+// Nobody loses a second aboard without being in the close-up's count.
+pub proof fn counts_everyone_who_is_held(town: Town, is_signalling: Bool) {
+  claim if town.ticked(is_signalling) returns some(later) and later.held_count() returns count {
+    later.held_time() - town.held_time() <= count
+  }
+
+  if town.ticked(is_signalling) returns some(later) {
+    prove town.held_time()
+      == town.buses[0].seconds_held + town.buses[1].seconds_held + town.buses[2].seconds_held
+    prove later.held_time()
+      == later.buses[0].seconds_held + later.buses[1].seconds_held + later.buses[2].seconds_held
+    prove every i in 0..bus_count { counts_hold(town.buses[i], later.buses[i], later.is_holding) }
+    prove every i in 0..bus_count {
+      not later.is_at(i, post)
+        or later.buses[i].staying_count()
+          == later.buses[i].riders.count(rider => rider.passenger.destination != post)
+    }
+  }
+}

@@ -121,6 +121,12 @@ pub fn Town.seconds_held(self) -> Int {
 
 // A held bus also blocks any that are behind it at the stop, so their riders are held too.
 pub fn Town.held_count(self) -> Int {
+  claim result == @buses.sum(bus => if @is_holding and bus.position % loop_length == post.offset {
+    bus.riders.count(rider => rider.passenger.destination != post)
+  } else {
+    0
+  })
+
   if not @is_holding { return 0 }
   @buses.sum(bus => if is_at_post(bus) { bus.staying_count() } else { 0 })
 }
