@@ -1,4 +1,5 @@
 @import "stet/look";
+@import "./phone.css";
 
 @palette { color: #1f5c50; gray: warm }
 

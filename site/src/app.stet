@@ -9,7 +9,11 @@ import ./views/street { Street }
 import ./views/week { WeekTabs }
 
 view Page() {
-  <main on.keydown={key_down(event)} on.keyup={key_up(event)}>
+  <main
+    class.at-work={game.phase is :playing | :paused}
+    on.keydown={key_down(event)}
+    on.keyup={key_up(event)}
+  >
     <header>
       <h1><img src="/icon.svg" alt=""/>"Three Buses at Once"</h1>
       if game.phase is :playing | :paused {

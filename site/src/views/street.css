@@ -2,10 +2,9 @@
 .desk { display: grid; grid-area: 1 / 2 / 3; gap: 1rem; align-self: stretch; align-content: space-between }
 .controls { position: sticky; bottom: 0; display: grid; gap: 0.8rem; background: var(--paper) }
 
-.map { container-type: inline-size }
-.map, .scene { position: relative; overflow: hidden; border-radius: var(--picture-radius) }
+.picture { container-type: inline-size; position: relative; overflow: hidden; border-radius: var(--picture-radius) }
 
-.rainy :is(.map, .scene)::after {
+.rainy .picture::after {
   content: "";
   position: absolute;
   inset: -30%;
@@ -18,17 +17,13 @@
 }
 
 @media (prefers-reduced-motion: no-preference) {
-  .rainy :is(.map, .scene)::after { animation: rain 0.5s linear infinite }
+  .rainy .picture::after { animation: rain 0.5s linear infinite }
 }
 
 @keyframes rain { to { background-position: 0 120px } }
 
 @media (width < 52rem) and (orientation: portrait) {
-  .street { display: flex; flex-direction: column; align-items: stretch; gap: 0.6rem; width: min(100%, 34rem); margin-inline: auto }
-  .desk { display: contents }
-
-  /* The map takes whatever height the stop and the button leave. */
-  .map { width: clamp(14rem, (100svh - 32.5rem) * 1.55, 100%); margin-inline: auto }
-  .before-work .map { order: 1; width: 100% }
-  .controls { gap: 0.5rem; padding-block: 0.3rem }
+  .before-work { display: flex; flex-direction: column; align-items: stretch; gap: 0.6rem; width: min(100%, 34rem); margin-inline: auto }
+  .before-work .desk { display: contents }
+  .before-work .map { order: 1 }
 }

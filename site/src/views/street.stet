@@ -13,10 +13,12 @@ pub view Street() {
   <Timeline day={@day} time={game.shift.now()}/>
   <div class="street" class.rainy={@day == :thursday} class.before-work={game.phase == :briefing}>
     <div class="map">
-      <TownMap day={@day} moment={game.current.inspected} has_inspector={true}/>
+      <div class="picture">
+        <TownMap day={@day} moment={game.current.inspected} has_inspector={true}/>
+      </div>
     </div>
     <div class="desk">
-      <div class="scene"><StopScene key={@day}/></div>
+      <div class="scene"><div class="picture"><StopScene key={@day}/></div></div>
       if game.phase == :briefing {
         <Briefing day={@day}/>
       } else {

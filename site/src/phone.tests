@@ -1,0 +1,101 @@
+import test_tabs { BoundingBox, BrowserTab, css, wait }
+import ./helpers { open_sized }
+
+with test_tabs
+
+const phones: List<(Int, Int)> = [(360, 640), (390, 800), (640, 360), (667, 375), (844, 390)]
+
+// Larger screens, most of them on one side or the other of a change of layout.
+const tablets: List<(Int, Int)> = [
+  (831, 832), (831, 640), (832, 607), (832, 608), (1199, 360), (1199, 608),
+]
+
+// The half pixel allows for the browser's rounding.
+fn is_inside(inner: BoundingBox, outer: BoundingBox) -> Bool {
+  inner.x > outer.x - 0.5
+    and inner.y > outer.y - 0.5
+    and inner.x + inner.width < outer.x + outer.width + 0.5
+    and inner.y + inner.height < outer.y + outer.height + 0.5
+}
+
+fn resize(tab: BrowserTab, size: (Int, Int)) -> BoundingBox {
+  tab.resize(size.0, size.1)
+  BoundingBox { x: 0.0, y: 0.0, width: F64(size.0), height: F64(size.1) }
+}
+
+fn expect_whole_game_on(tab: BrowserTab, screen: BoundingBox) {
+  words = ".clock, .news, .advice, .gaps span, .balance > *"
+  parts = tab.bounding_boxes(
+    css("{words}, .track, header button, .town-map, .stop-scene, .needle, .zones, #hold")
+  )
+  expect parts.size == 16
+  for i, part in parts {
+    expect is_inside(part, screen) and parts[..i].all(other => not part.overlaps(other))
+  }
+
+  // The timeline's badges lie on its track, and on nothing else.
+  for badge in tab.bounding_boxes(css(".upset")) {
+    expect is_inside(badge, screen) and parts.count(part => part.overlaps(badge)) == 1
+  }
+
+  expect is_inside(tab.bounding_box(css("html")), screen)
+  expect not tab.overflows_horizontally(css("html, #hold, {words}"))
+}
+
+fn expect_whole_pictures(tab: BrowserTab) {
+  [map_frame, map, scene_frame, scene] =
+    tab.bounding_boxes(css(".picture, .picture > svg")) else panic("there should be two pictures")
+  expect is_inside(map, map_frame) and is_inside(scene, scene_frame) and map.width >= 224.0
+  expect (map.height - map.width * 490.0 / 760.0).abs() < 1.0
+  expect (scene.height - scene.width * 290.0 / 560.0).abs() < 1.0
+  expect is_inside(tab.bounding_box(css(".grumble")), scene)
+}
+
+test "in the middle of a hold, the whole game is on the screen, however it's turned" {
+  set_time_limit(2m)
+  tab = open_sized(390, 800, each(false, true))
+  tab.click("Start the day")
+  tab.finger_down(css("#hold"), 20, 20)
+  wait(14s)
+  expect helpers.second_shown(tab) == 448
+
+  // The first change of size turns the phone on its side.
+  for size in phones.reversed() + tablets {
+    expect_whole_game_on(tab, resize(tab, size))
+    expect_whole_pictures(tab)
+    expect tab.is_visible("Holding…") and tab.bounding_box(css("#hold")).height >= 44.0
+  }
+}
+
+test "on the smallest phone, a whole day stays on the screen, and the button never moves" {
+  set_time_limit(4m)
+  size = each((360, 640), (640, 360))
+  tab = open_sized(size.0, size.1, true)
+  screen = resize(tab, size)
+
+  // Wednesday has every kind of news.
+  for label in [css(".day.wednesday"), "Brisk", "Start the day"] { tab.click(label) }
+  button = tab.bounding_box(css("#hold"))
+  var looks = 0
+  while tab.is_visible(css("#hold")) {
+    if looks % 4 == 1 { tab.finger_down(css("#hold"), 20, 20) }
+    if looks % 4 == 2 { tab.finger_up() }
+    expect_whole_game_on(tab, screen)
+    expect tab.bounding_box(css("#hold")) == button
+    looks += 1
+    wait(3s)
+  }
+
+  expect looks > 20 and tab.is_visible("Try Wednesday again")
+}
+
+test "a desktop keeps its title, dials and totals, even in a laptop's short window" {
+  tab = open_sized(1280, 800, false)
+  tab.click("Start the day")
+  for size in [(1280, 800), (1280, 560), (1024, 768)] {
+    _ = resize(tab, size)
+    (map, score) = (tab.bounding_box(css(".town-map")), tab.bounding_box(css(".score")))
+    expect tab.is_visible("Three Buses at Once") and tab.bounding_boxes(css(".total svg")).size == 2
+    expect score.y > map.y + map.height and tab.bounding_box(css("#hold")).x > map.x + map.width
+  }
+}
