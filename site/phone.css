@@ -54,4 +54,27 @@
       .balance small:last-child { margin-inline-start: auto }
     }
   }
+
+  /* Before play the page may scroll, but "Start the day" waits at the bottom of the first screen. */
+  main:has(.before-work) {
+    .briefing { gap: 0.4rem }
+    .briefing h2 { font-size: 1.15rem }
+    .briefing p { font-size: 0.9rem; line-height: 1.35 }
+    .briefing footer { display: contents }
+    #start { position: sticky; bottom: 0.5rem }
+
+    @media (orientation: landscape) {
+      gap: 0.25rem;
+      padding-top: 0.25rem;
+
+      h1 { font-size: 1.1rem }
+      .week { flex-basis: auto; order: 0 }
+      .street { grid-template: "map briefing" auto "scene briefing" 1fr "score score" auto / minmax(0, 2fr) minmax(0, 3fr); gap: 0.75rem }
+      .desk { display: contents }
+      .map { grid-area: map }
+      .scene { grid-area: scene }
+      .briefing { grid-area: briefing }
+      .score { grid-area: score }
+    }
+  }
 }

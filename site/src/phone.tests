@@ -1,5 +1,6 @@
 import test_tabs { BoundingBox, BrowserTab, css, wait }
-import ./helpers { open_sized }
+import ./helpers { clock_off, open_sized }
+import ./rules/day { Day }
 
 with test_tabs
 
@@ -97,5 +98,27 @@ test "a desktop keeps its title, dials and totals, even in a laptop's short wind
     (map, score) = (tab.bounding_box(css(".town-map")), tab.bounding_box(css(".score")))
     expect tab.is_visible("Three Buses at Once") and tab.bounding_boxes(css(".total svg")).size == 2
     expect score.y > map.y + map.height and tab.bounding_box(css("#hold")).x > map.x + map.width
+  }
+}
+
+test "on each day, the start button is wholly on the first screen, with or without a best score" {
+  set_time_limit(2m)
+  (has_touch, has_bests) = each((false, false), (true, false), (true, true))
+  tab = open_sized(360, 640, has_touch)
+  for day in Day.all {
+    tab.click(css(".day.{day.name}"))
+    if has_bests {
+      tab.click("Start the day")
+      clock_off(tab)
+      tab.click("Try {day.label} again")
+      expect tab.is_visible("Your best: 0 min")
+    }
+
+    for size in phones + tablets {
+      screen = resize(tab, size)
+      expect tab.bounding_box(css("html")).y == 0.0
+      expect is_inside(tab.bounding_box("Start the day"), screen)
+      expect not tab.overflows_horizontally(css("html"))
+    }
   }
 }
