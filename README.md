@@ -40,18 +40,22 @@ places that are in order.
 | Passengers board in arrival order. | In each second, the first bus at a stop takes the head of its queue just if it has room, its door is free and nobody is getting off. Nobody left in the queue came earlier, and people who come in the same second keep their order. Nobody boards before they've arrived. A bus with room never drives away from someone who has come. | |
 | A bus is never over capacity. | No bus ever has more than 30 riders. | |
 | People get off at their own stops. | Every finished trip ended at the rider's stop, and nobody is carried past theirs. Those who are riding or home are the very people who left the queues, each once, with their own times and stops. A finished trip never changes. | That trips do finish. The claims say what each second brings, and not how long a journey can take. |
-| The signal holds a bus. | A hold begins just when the signal is up and a bus would otherwise have left your stop, and ends just when the signal does. During it, the buses at your stop don't move. The chart's list of holds covers just the seconds that were held, and nobody is held once you've clocked off. | The seconds and people that the close-up counts. |
+| The signal holds a bus. | A hold begins just when the signal is up and a bus would otherwise have left your stop, and ends just when the signal does. During it, the buses at your stop don't move. The chart's list of holds covers just the seconds that were held, and nobody is held once you've clocked off. | |
+| The close-up counts everyone who is held. | During a hold, the count is of the riders who are going further, in every bus at your stop. Otherwise it's nothing. No second adds more held time than there are people in the count. | The seconds that it counts, and that the speech bubble shows both figures. |
+| The gauge advises on the bus at your stop. | Its bus is the first in line at your stop, or else the next to come, and its gaps are that bus's own. The advice is to hold just when the bus is under two stops from the one ahead, or nearer to that than to the one behind. With all three at your stop, the first is always late. | The words for that advice, the names of the bus and its neighbours, and the needle. |
 | Buses keep to the road's rules. | No bus overtakes, passes a closed crossing, or leaves your stop before it has been first in line there for 35 seconds. A bus that's first in line, has finished at the door and has stayed long enough always moves, unless a train or your signal stops it. | That the crossing is closed just when the day has a train, and that the map draws no bus through the barrier or the train. |
 | Time held aboard counts as waiting. | Each second of a hold is added to the wait of each rider at your stop who is going further, including one who has just boarded. Nobody else's held time ever changes. The time in queues starts at nothing, and each second adds one for each person who's left in a queue. The report's average is all of that time, over everyone who has come, and its longest wait is the longest of anyone who's queueing, riding or home. | |
 | The report says how long the buses were bunched. | It's the seconds that began with all three within one stop of each other, to the nearest minute. | |
 | The comparison day has the same passengers. | The two towns start the same, and always have the same clock, the same trains, and the same passengers arriving at the same times. The second always runs as if there were no signal, and nobody is held in it. Until you signal, they stay the same and you've saved exactly nothing. | Making each day's passengers and crowds. |
 | The result is the minutes saved. | They're the second town's minutes of waiting less yours, and within a minute and a half of the exact figure. The running score, the chart, the headline and the best score get them from one function. The charts' record for each tenth second has both towns' positions, gaps, loads, queues and waiting as they were then, and never changes. | That the page shows and saves that figure. |
-| There's a star for each third of Mabel's saving. | Just how many stars each saving earns. Saving nothing, or less, earns none. | That Mabel earns her scores, that she can be beaten, and the gauge's advice. |
+| There's a star for each third of Mabel's saving. | Just how many stars each saving earns. Saving nothing, or less, earns none. | That Mabel earns her scores, that she can be beaten, that following the gauge earns a star, and that the target shown is hers for the day. |
 | The best score is remembered. | A score replaces a day's best just if it's better, and the other days keep theirs. The best that's looked up for a day is that day's own. | Keeping it in the browser. |
 
 All that the page draws, and its buttons, keys and clock, are only tested. The tests compare its totals
-with a count of heads in each second, and its charts with the buses' positions. No test listens to the
-sounds.
+with a count of heads in each second, and its charts with the buses' positions. They compare the gauge
+and the speech bubble, frame by frame, with a town that they run themselves. The phone's layout is
+measured in Chromium at eleven sizes, with and without touch, but hasn't been tried on a real phone. No
+test listens to the sounds.
 
 The claims take the route as it's written, and say nothing about a call that panics. That a day's buses
 start in order, and that nobody's journey ends where it began, are checked when the day is made.
@@ -77,22 +81,24 @@ The brief left these open, and this is how they were decided:
 
 ## On a phone
 
-This holds upright from 360 by 640 up, and sideways from 640 by 360 up. A desktop keeps its layout.
+This holds upright from 360 by 640 up, and sideways from 640 by 360 up. A desktop keeps its layout. A
+window counts as a phone if it's under 832 pixels wide, or under both 1,200 wide and 608 high. A wider
+one is a desktop however short it is, and may have to scroll if it's under 608 high.
 
 - During play, these are wholly on the screen, and none covers another: the clock, the timeline and its
   news, Pause, Mute, the map, the close-up with its speech bubble, the gauge and its advice, the hold
   button, and the minutes saved or lost with the target.
 - The title, the dials and the two towns' totals go to make room. The pictures shrink but aren't
   cropped, and the map is at least 224 pixels wide. The hold button is at least 44 pixels high, and
-  doesn't shift when the words around it change.
+  doesn't shift when it's pressed, or when the words around it change.
 - Before play, "Start the day" is wholly on the first screen. The rest of that screen may scroll, as may
   the report.
 
 ## The code
 
 site/src/game.stet has the state and the clock, logbook.stet saves the scores, and views/ draws
-everything. The page uses Stet's look, icons, tabs, dialog, tooltips and extra/data_table. It leaves
-out three parts that might have fitted:
+everything. site/phone.css rearranges the views for a phone. The page uses Stet's look, icons, tabs,
+dialog, tooltips and extra/data_table. It leaves out three parts that might have fitted:
 
 - widgets/shortcuts runs a command when a key is pressed, and the main key here is one that's held.
 - widgets/toasts would cover the hold button, so news goes beside the timeline.
