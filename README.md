@@ -25,8 +25,34 @@ only been tried in Chromium.
 - You get a star for each third of what Mabel saved. She's the last inspector, and let each bus go
   just after the gauge turned green. She can be beaten on every day.
 
-The browser remembers your best score for each day, and whether you've muted the sound. It doesn't
-keep a day that's half played, so it asks before you reload or leave during one.
+The browser remembers your best score for each day, the play behind it, and whether you've muted the
+sound. It doesn't keep a day that's half played, so it asks before you reload or leave during one.
+
+## Going over a day
+
+The report has a row for each time that a bus left your stop, held or not. A bus that's still there at
+5:00 has one only if you held it.
+
+- A row gives the time at which the bus became first in line, its colour, the seconds that you held it,
+  and the seconds that Mabel would have, taking over your town at that time. She signals whenever the
+  needle is under 51 of 100.
+- Its minutes against Mabel are the day's saving if she had taken over just after the bus left, less the
+  saving if she had taken over at the row's time. For a bus that never left, the first is your own
+  saving. **The rows add up to exactly your saving less Mabel's.**
+- The row that lost most, or the earliest of those, is marked and named under the headline. If none lost
+  anything, none is.
+- Picking a row moves the replay to the last tenth second at or before its time.
+- The table may come after the headline and charts. It never freezes the page or shows another play's
+  rows, and it fits a window 360 pixels wide.
+- "Try again from here" goes into play at the row's very second, with your earlier holds and without
+  your later ones. The clock waits for a press as it does after a pause. From there it's an ordinary
+  day, and "Start over" goes back to 2:00.
+- "See your best" opens the report of the day's best play, and changes no score. It's offered before
+  play, and on the report of any other play of that day. A tie keeps the earlier play.
+- A best score whose play wasn't kept, is damaged or doesn't give that score stays, with its stars. It
+  has no "See your best" until it's beaten.
+- **A day that you try again, or open later, is the very day that you'd have had by playing those holds
+  straight through.**
 
 ## The rules, and how they're checked
 
@@ -75,7 +101,9 @@ The brief left these open, and this is how they were decided:
   table that adds up matters more than one minute in thousands.
 - The map sets the buses of a bunch apart, so its barrier waits for one that has just beaten a train.
 - A day has the same passengers each time that it's played, so scores can be compared.
-- Only best scores outlast the page. A half-played day and a finished day's charts don't.
+- Only each day's best score and its play outlast the page. A half-played day doesn't, nor any other.
+- A play is its day and its holds. One with just the same holds as your best isn't another play, so its
+  report doesn't offer "See your best".
 - A phone must show the whole game at once, since a player with a thumb on the button can't scroll.
 - A gap that would read "8.0 stops" is "a full lap". The gauge's needle never hides its words.
 
