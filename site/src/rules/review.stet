@@ -1,0 +1,113 @@
+// Goes over a finished day bus by bus, and sets each beside what Mabel would have done.
+import ./day { day_seconds }
+import ./play { Play }
+import ./shift { Shift }
+import ./snapshot { Waiting }
+import ./spacing { Spacing }
+import ./town { BusIndex, Town, is_at_post }
+import ./verdict { saved_by_mabel }
+
+const mabel_lets_go_at = 51
+
+// A row of the report's table. `from` is when the bus became first in line at the post.
+pub data Visit {
+  key from: Size,
+  bus: BusIndex,
+  seconds_held: Int,
+  mabel_seconds: Int,
+  minutes_against_mabel: Int,
+}
+
+// `town` is as it was when the bus became first in line.
+data Stay { town: Town, bus: BusIndex, seconds_held: Int }
+
+// This plays the rest of the day once for each row, so keep it off the page's thread.
+pub fn visits_of(shift: Shift) -> List<Visit> {
+  require shift.is_over()
+
+  // The rows add up to exactly the player's saving less Mabel's.
+  claim result.sum(visit => visit.minutes_against_mabel)
+    == shift.saving() - saved_by_mabel(shift.day)
+
+  stays = stays_of(Play(shift))
+  if stays.is_empty() { panic("every day begins with a bus at the post") }
+
+  // Nothing can be held between one bus and the next. So Mabel taking over just after a bus has
+  // left is the same as her taking over for the next, and after the last she changes nothing.
+  var visits = List<Visit>(), saving_before = saved_by_mabel(shift.day)
+  for i, stay in stays {
+    saving_after = if stays.get(i + 1) is some(next) {
+      Waiting(shift.uninspected).minutes() - minutes_waited_under_mabel(next.town)
+    } else {
+      shift.minutes_saved()
+    }
+
+    var hers = copy stay.town
+    visits.push(Visit {
+      from: stay.town.now,
+      bus: stay.bus,
+      seconds_held: stay.seconds_held,
+      mabel_seconds: see_off(edit hers, stay.bus, mabel_signals),
+      minutes_against_mabel: saving_after - saving_before,
+    })
+
+    saving_before = saving_after
+  }
+
+  visits
+}
+
+fn stays_of(play: Play) -> List<Stay> {
+  var town = Town(play.day.scenario()), stays = List<Stay>()
+  while town.now < day_seconds {
+    next = Spacing(town)
+    if next.distance > 0 {
+      town.tick(false)
+      continue
+    }
+
+    start = copy town
+    seconds_held = see_off(edit town, next.bus, it => play.signals_at(it.now))
+    if seconds_held > 0 or not is_at_post(town.buses[next.bus]) {
+      stays.push(Stay { town: start, bus: next.bus, seconds_held })
+    }
+  }
+
+  stays
+}
+
+// Runs the town until this bus has left the post or the day is over, and returns the seconds held.
+fn see_off(edit town: Town, bus: BusIndex, signals: fn(Town) -> Bool) -> Int {
+  var seconds_held = 0
+  while town.now < day_seconds and is_at_post(town.buses[bus]) {
+    town.tick(signals(town))
+    seconds_held += Int(town.is_holding)
+  }
+
+  seconds_held
+}
+
+fn mabel_signals(town: Town) -> Bool { Spacing(town).progress() < mabel_lets_go_at }
+
+fn minutes_waited_under_mabel(take start: Town) -> Int {
+  var town = start
+  while town.now < day_seconds { town.tick(mabel_signals(town)) }
+  Waiting(town).minutes()
+}
+
+// The row that lost most, or the earliest of those. There's none unless some row lost something.
+pub fn costliest(visits: [Visit]) -> Visit? {
+  claim (result is none) == every visit in visits { visit.minutes_against_mabel >= 0 }
+  claim if result is some(worst) {
+    any at, visit in visits {
+      visit == worst
+        and every other in visits { worst.minutes_against_mabel <= other.minutes_against_mabel }
+        and every i in 0..at {
+          worst.minutes_against_mabel < visits[i].minutes_against_mabel
+        }
+    }
+  }
+
+  worst = try visits.min_by(visit => visit.minutes_against_mabel)
+  if worst.minutes_against_mabel < 0 { worst } else { none }
+}

@@ -1,0 +1,115 @@
+import ./day { Day }
+
+fn played(day: Day, signals: fn(Shift) -> Bool) -> Shift {
+  var shift = Shift(day)
+  while not shift.is_over() { shift.tick(signals(shift)) }
+  shift
+}
+
+fn is_needle_under_51(shift: Shift) -> Bool { Spacing(shift.inspected).progress() < 51 }
+
+// The day's saving if Mabel takes over now, and the seconds that she holds this bus before it
+// leaves.
+fn take_over(start: Shift, bus: BusIndex) -> (Int, Int) {
+  var shift = copy start, seconds = 0
+  while not shift.is_over() {
+    shift.tick(is_needle_under_51(shift))
+    is_there = shift.inspected.buses[bus].position == start.inspected.buses[bus].position
+    if is_there and shift.inspected.is_holding { seconds += 1 }
+  }
+
+  (shift.minutes_saved(), seconds)
+}
+
+// A slow model, from the ticket's words. It follows the player's own signal and not the holds, and
+// has Mabel take over twice for each row.
+fn expect_rows_as_defined(day: Day, signals: fn(Shift) -> Bool) {
+  var shift = Shift(day), rows = List<Visit>()
+  while not shift.is_over() {
+    town = copy shift.inspected
+    first = [0, 1, 2].first_where(i => town.buses[i].position % 800 == 0 and town.gap_ahead(i) > 0)
+    bus = first else {
+      shift.tick(signals(shift))
+      continue
+    }
+
+    (before, mabel_seconds) = take_over(shift, bus)
+    var seconds_held = 0, has_left = false
+    while not (has_left or shift.is_over()) {
+      shift.tick(signals(shift))
+      has_left = shift.inspected.buses[bus].position > town.buses[bus].position
+      if shift.inspected.is_holding { seconds_held += 1 }
+    }
+
+    if not has_left and seconds_held == 0 { break }
+    after = if has_left { take_over(shift, bus).0 } else { shift.minutes_saved() }
+    rows.push(Visit {
+      from: town.now,
+      bus,
+      seconds_held,
+      mabel_seconds,
+      minutes_against_mabel: after - before,
+    })
+  }
+
+  expect visits_of(shift) == rows
+  expect rows.sum(row => row.minutes_against_mabel) == shift.minutes_saved() - saved_by_mabel(day)
+  expect rows.sum(row => row.seconds_held) == shift.holds.sum(hold => hold.until - hold.from)
+}
+
+type Habit = idle | tapping | long_spells | late_release | last_minutes | clocks_off
+
+fn Habit.signals(self, shift: Shift) -> Bool {
+  match self {
+    :idle => false
+    // This catches some buses twice.
+    :tapping => shift.now() % 37 != 0
+    :long_spells => shift.now() % 1700 < 1100
+    :late_release => Spacing(shift.inspected).progress() < 58
+    :last_minutes => shift.now() > 9000
+    :clocks_off => shift.now() < 5000 and is_needle_under_51(shift)
+  }
+}
+
+test "on every day, each row is as the rules define it, whatever the player's habit" {
+  set_time_limit(4m)
+  habit = each(Habit.all)
+  expect_rows_as_defined(each(Day.all), shift => habit.signals(shift))
+}
+
+test "a bus that leaves in the last second has a row, and so has one that's held through it" {
+  set_time_limit(2m)
+
+  // Red is held all day, with Blue behind it, and is let go in the last minutes or not at all.
+  (lets_go_at, holds_again) = (each(10400, 10764, 10799, 10800), each(false, true))
+  expect_rows_as_defined(
+    :friday,
+    shift => shift.now() < lets_go_at or (holds_again and shift.now() > lets_go_at),
+  )
+}
+
+test "a day played just as Mabel plays it loses nothing on any bus" {
+  set_time_limit(2m)
+  day = each(Day.all)
+  visits = visits_of(played(day, is_needle_under_51))
+  expect visits.all(row => row.seconds_held == row.mabel_seconds and row.minutes_against_mabel == 0)
+  expect costliest(visits) is none
+  if day == :friday { expect visits.size == 24 }
+  if day == :monday {
+    expect visits.size == 26
+    expect (visits[5].from / 60, visits[5].bus, visits[5].seconds_held) == (28, 2, 175)
+  }
+}
+
+fn costliest_place(minutes: [Int]) -> Size? {
+  costliest(List.filled_by(minutes.size, i => Visit {
+    from: i,
+    bus: 0,
+    seconds_held: 0,
+    mabel_seconds: 0,
+    minutes_against_mabel: minutes[i],
+  }))?.from
+}
+
+expect costliest_place([900, -3, -7, 0, -7]) == 2 and costliest_place([-1]) == 0
+expect costliest_place([]) is none and costliest_place([0, 5]) is none
