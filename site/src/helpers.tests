@@ -94,6 +94,14 @@ pub fn finish_monday_with_one_hold() -> BrowserTab {
   tab
 }
 
+// Waits for the report's table, and writes each row as the ticket's cases do.
+pub fn rows_shown(tab: BrowserTab, which: Str = ".visit") -> List<Text> {
+  wait(100ms)
+  tab.texts(css("{which} td:nth-child(-n + 5)")).chunks(5).map(cells => cells.join(", "))
+}
+
+pub fn total_shown(tab: BrowserTab) -> Text { tab.texts(css(".sum td"))[0] }
+
 // Plays as a person would, holding each bus for as long as the gauge says to.
 pub fn follow_gauge(tab: BrowserTab, seconds: Int) {
   var is_down = false

@@ -1,4 +1,5 @@
 // Goes over a finished day bus by bus, and sets each beside what Mabel would have done.
+import fields
 import ./day { day_seconds }
 import ./play { Play }
 import ./shift { Shift }
@@ -17,6 +18,8 @@ pub data Visit {
   mabel_seconds: Int,
   minutes_against_mabel: Int,
 }
+
+pub Visit is fields.Fields
 
 // `town` is as it was when the bus became first in line.
 data Stay { town: Town, bus: BusIndex, seconds_held: Int }

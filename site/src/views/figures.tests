@@ -14,7 +14,8 @@ test "the table's text is clear of its sides, and nothing scrolls sideways" {
   expect tab.texts(css("tr")).has("All waiting 9,046 min 8,256 min")
   for width in [1280, 360] {
     tab.resize(width, 800)
-    (sides, cells) = (tab.bounding_box(css("table")), tab.bounding_boxes(css("table span")))
+    (sides, cells) =
+      (tab.bounding_box(css(".figures table")), tab.bounding_boxes(css(".figures table span")))
     expect cells.size == 7 * 3
     for cell in cells {
       expect cell.x >= sides.x + 8.0 and cell.x + cell.width <= sides.x + sides.width - 8.0

@@ -1,20 +1,39 @@
 // The screen at the end of a day.
+import worker
+import ./bus_by_bus { BusByBus, Findings }
 import ./figures { Figures }
+import ./livery { Livery }
 import ./replay { Replay }
 import ./star_row { StarRow }
+import ./words
 import ../game
 import ../rules/day { Day }
+import ../rules/play { Play }
+import ../rules/review { Visit, costliest, visits_of }
 import ../rules/verdict { Verdict, stars }
 
 pub view Report() {
   live result = Verdict(game.shift)
+  var findings = Findings.pending
 
-  <Headline day={game.shift.day} saved={@result.minutes_saved} mabel={@result.mabel_minutes}/>
+  task go_over_day {
+    play = Play(game.shift)
+    found = await worker.run(() => visits_of(play.replay()))
+    @findings = if found is some(visits) { :ready(visits) } else { :unavailable }
+  }
+
+  <Headline
+    day={game.shift.day}
+    saved={@result.minutes_saved}
+    mabel={@result.mabel_minutes}
+    findings={@findings}
+  />
   <Replay shift={game.shift}/>
+  <BusByBus findings={@findings}/>
   <Figures result={@result}/>
 }
 
-view Headline(day: Day, saved: Int, mabel: Int) {
+view Headline(day: Day, saved: Int, mabel: Int, findings: Findings) {
   <section class="headline">
     <div>
       // The focus goes here and not to a button, so that a last press of the space bar does no
@@ -30,13 +49,27 @@ view Headline(day: Day, saved: Int, mabel: Int) {
         <button class="primary" on.click={game.open(next)}>"On to {next.label}"</button>
       }
     </div>
+    // The line keeps its room while it's worked out, so that the charts don't jump.
+    if findings is :pending {
+      <p class="blame"></p>
+    } else if findings is :ready(visits) and costliest(visits) is some(worst) {
+      <p class="blame"><span>{blame(worst)}</span></p>
+    }
   </section>
 }
 
 fn summary(saved: Int) -> Text {
   if saved == 0 { return "You made no difference" }
-  amount = "{saved.abs().with_commas()} {if saved.abs() == 1 { "minute" } else { "minutes" }}"
-  if saved > 0 { "You saved the town {amount}" } else { "You cost the town {amount}" }
+  if saved > 0 { "You saved the town {amount(saved)}" } else { "You cost the town {amount(saved)}" }
+}
+
+fn blame(visit: Visit) -> Text {
+  bus = "{Livery.all[visit.bus].label} at {words.clock(visit.from)}"
+  "Your costliest bus was {bus}: {amount(visit.minutes_against_mabel)}."
+}
+
+fn amount(minutes: Int) -> Text {
+  "{minutes.abs().with_commas()} {if minutes.abs() == 1 { "minute" } else { "minutes" }}"
 }
 
 fn comparison(day: Day, saved: Int, mabel: Int) -> Text {

@@ -8,7 +8,7 @@ test "the report's figures match a count of heads" {
   expect count_heads(160) == HeadCount { queued: 9040 * 60 + 33, held: 2 * 125 + 42 }
   expect count_heads(0) == HeadCount { queued: 8255 * 60 + 53, held: 0 }
   expect tab.texts(css("h2")) == ["You cost the town 790 minutes"]
-  expect tab.texts(css("tbody td")).chunks(3).map(row => row.join(" | ")) == [
+  expect tab.texts(css(".figures tbody td")).chunks(3).map(row => row.join(" | ")) == [
     "Queueing at stops | 9,041 min | 8,256 min",
     "Held aboard | 5 min | 0 min",
     "All waiting | 9,046 min | 8,256 min",

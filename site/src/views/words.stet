@@ -17,10 +17,20 @@ pub fn gap(distance: Int) -> Text {
 
 pub fn minutes(count: Int) -> Text { "{count.with_commas()} min" }
 
+// Every number but zero has its sign.
+pub fn signed(count: Int) -> Text {
+  if count == 0 {
+    "0"
+  } else {
+    "{if count > 0 { "+" } else { "−" }}{count.abs().with_commas()}"
+  }
+}
+
 pub fn duration(seconds: Int) -> Text { "{seconds / 60} min {(seconds % 60).zero_pad(2)} s" }
 
 expect duration(185) == "3 min 05 s"
 expect clock(0) == "2:00" and clock(3959) == "3:05" and clock(10800) == "5:00"
 expect gap(270) == "2.7 stops" and gap(0) == "just"
 expect gap(794) == "7.9 stops" and gap(each(795..=800)) == "a full lap"
+expect [-1410, 0, 3].map(signed) == ["−1,410", "0", "+3"]
 expect minutes(1234) == "1,234 min"

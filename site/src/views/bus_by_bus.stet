@@ -1,0 +1,77 @@
+// The table that sets each of the day's buses beside what Mabel would have done with it.
+import extra/data_table
+import ./livery { Livery }
+import ./words
+import ../rules/review { Visit, costliest }
+
+// The rows are worked out after the rest of the report has appeared.
+pub type Findings = pending | ready(List<Visit>) | unavailable
+
+pub view BusByBus(findings: Findings) {
+  <section class="bus-by-bus">
+    <h3>"Bus by bus"</h3>
+    <p class="muted">
+      "Each row has the seconds that you held a bus, and the seconds that Mabel would have. Its minutes are what your choice gained or lost against hers, supposing that she ran the rest of the day."
+    </p>
+    match findings {
+      :pending => <p class="muted">"Mabel is going over your day…"</p>
+      :ready(visits) => <VisitTable visits={visits}/>
+      :unavailable => <p>"The table couldn’t be loaded. Your connection may be down."</p>
+    }
+  </section>
+}
+
+view VisitTable(visits: List<Visit>) {
+  live worst = costliest(visits)
+  live columns = [
+    data_table.column("from", "Time", sortable: false),
+    data_table.column("bus", "Bus", sortable: false),
+    data_table.column("seconds_held", "Your seconds", sortable: false, numeric: true),
+    data_table.column("mabel_seconds", "Mabel’s seconds", sortable: false, numeric: true),
+    data_table.column(
+      "minutes_against_mabel",
+      "Minutes against Mabel",
+      sortable: false,
+      numeric: true,
+    ),
+  ]
+
+  // All the rows go on one page.
+  live query = data_table.Query { page_size: visits.size }
+  live table = data_table.table(visits, visit => "{visit.from}", @columns, @query)
+
+  <data_table.Table table={@table} label="Bus by bus" cards={false} class="visits">
+    view body() {
+      for index, row in @table.page key row.id {
+        <data_table.TableRow
+          table={@table}
+          index={index}
+          row={row}
+          cell={Cell}
+          class="visit"
+          class.costliest={row.record == @worst}
+        />
+      }
+      <tr class="sum">
+        <th scope="row" colspan="4">"Total: your saving less Mabel’s"</th>
+        <td><Minutes count={visits.sum(visit => visit.minutes_against_mabel)}/></td>
+      </tr>
+    }
+  </data_table.Table>
+}
+
+view Cell(visit: Visit, field: Text) {
+  livery = Livery.all[visit.bus]
+
+  match field {
+    "from" => <span>{words.clock(visit.from)}</span>
+    "bus" => <span><i class="swatch" style.background-color={livery.color}></i>{livery.label}</span>
+    "seconds_held" => <span>{visit.seconds_held.with_commas()}</span>
+    "mabel_seconds" => <span>{visit.mabel_seconds.with_commas()}</span>
+    else => <Minutes count={visit.minutes_against_mabel}/>
+  }
+}
+
+view Minutes(count: Int) {
+  <span class.gain={count > 0} class.loss={count < 0}>{words.signed(count)}</span>
+}
