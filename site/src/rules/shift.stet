@@ -24,6 +24,13 @@ pub fn Record.minutes_saved(self) -> Int {
   @uninspected.waiting.minutes() - @inspected.waiting.minutes()
 }
 
+// The position of the last record that's at or before this second.
+pub fn record_at(second: Size) -> Size {
+  claim result * 10 <= second < (result + 1) * 10
+
+  second / seconds_between_records
+}
+
 pub data Hold { key from: Int, until: Int } where from < until
 
 spec fn is_marked(holds: [Hold], second: Int) -> Bool {

@@ -3,25 +3,27 @@ import extra/data_table
 import ./livery { Livery }
 import ./words
 import ../rules/review { Visit, costliest }
+import ../rules/shift { record_at }
 
 // The rows are worked out after the rest of the report has appeared.
 pub type Findings = pending | ready(List<Visit>) | unavailable
 
-pub view BusByBus(findings: Findings) {
+// `cursor` is the record that the replay is showing, and `on.pick` gets a row's second.
+pub view BusByBus(findings: Findings, cursor: Int, on.pick: Size) {
   <section class="bus-by-bus">
     <h3>"Bus by bus"</h3>
     <p class="muted">
-      "Each row has the seconds that you held a bus, and the seconds that Mabel would have. Its minutes are what your choice gained or lost against hers, supposing that she ran the rest of the day."
+      "Each row has how long you held a bus, how long Mabel would have, and the minutes that your choice gained or lost against hers if she then ran the rest of the day. Pick a row to see that moment in the replay."
     </p>
     match findings {
       :pending => <p class="muted">"Mabel is going over your day…"</p>
-      :ready(visits) => <VisitTable visits={visits}/>
+      :ready(visits) => <VisitTable visits={visits} cursor={cursor} on.pick={on.pick(value)}/>
       :unavailable => <p>"The table couldn’t be loaded. Your connection may be down."</p>
     }
   </section>
 }
 
-view VisitTable(visits: List<Visit>) {
+view VisitTable(visits: List<Visit>, cursor: Int, on.pick: Size) {
   live worst = costliest(visits)
   live columns = [
     data_table.column("from", "Time", sortable: false),
@@ -47,10 +49,18 @@ view VisitTable(visits: List<Visit>) {
           table={@table}
           index={index}
           row={row}
-          cell={Cell}
           class="visit"
           class.costliest={row.record == @worst}
-        />
+        >
+          view cell(visit, field) {
+            <Cell
+              visit={visit}
+              field={field}
+              is_picked={record_at(visit.from) == cursor}
+              on.pick={on.pick(visit.from)}
+            />
+          }
+        </data_table.TableRow>
       }
       <tr class="sum">
         <th scope="row" colspan="4">"Total: your saving less Mabel’s"</th>
@@ -60,16 +70,28 @@ view VisitTable(visits: List<Visit>) {
   </data_table.Table>
 }
 
-view Cell(visit: Visit, field: Text) {
+view Cell(visit: Visit, field: Text, is_picked: Bool, on.pick) {
   livery = Livery.all[visit.bus]
 
   match field {
-    "from" => <span>{words.clock(visit.from)}</span>
+    // A row-link takes a click from anywhere in its row.
+    "from" => <button
+      class="link row-link"
+      aria-label="Show {name_of(visit)}"
+      aria-current={is_picked}
+      on.click={on.pick()}
+    >
+      {words.clock(visit.from)}
+    </button>
     "bus" => <span><i class="swatch" style.background-color={livery.color}></i>{livery.label}</span>
     "seconds_held" => <span>{visit.seconds_held.with_commas()}</span>
     "mabel_seconds" => <span>{visit.mabel_seconds.with_commas()}</span>
     else => <Minutes count={visit.minutes_against_mabel}/>
   }
+}
+
+pub fn name_of(visit: Visit) -> Text {
+  "{Livery.all[visit.bus].label} at {words.clock(visit.from)}"
 }
 
 view Minutes(count: Int) {

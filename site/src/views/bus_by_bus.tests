@@ -49,3 +49,39 @@ test "the headline and charts don't wait for the table, and no other play's rows
   expect tab.count(css(".visit")) == 0 and not tab.has_text(css(".headline"), "costliest")
   expect rows_shown(tab).size > 0 and total_shown(tab) == "−4,423"
 }
+
+test "picking a row stops the replay at the last moment that it can show before that time" {
+  uses_keyboard = each(false, true)
+  tab = finish_monday_with_one_hold()
+  wait(100ms)
+  tab.click("Replay")
+
+  // These rows' seconds are 4,913, 357 and 0.
+  for (place, name, record) in [
+    (12, "Yellow at 3:21", "491"), (2, "Blue at 2:05", "35"), (1, "Red at 2:00", "0"),
+  ] {
+    if uses_keyboard {
+      tab.press_in("Show {name}", "enter")
+    } else {
+      tab.point_at(css(".visit:nth-child({place})"), 400, 20)
+      tab.pointer_down()
+      tab.pointer_up()
+    }
+
+    wait(1s)
+    expect tab.value("Time of day") == record
+      and tab.is_visible("With you, at {name[name.size - 4..]}")
+    expect rows_shown(tab, ".visit:has([aria-current=true])") == [rows_shown(tab)[place - 1]]
+  }
+}
+
+test "on a desktop, the map of the picked moment is in view beside any row" {
+  tab = finish_monday_with_one_hold()
+  tab.resize(1280, 720)
+  wait(100ms)
+  for name in ["Yellow at 3:21", "Red at 2:00", "Red at 4:41"] {
+    tab.click("Show {name}")
+    map = tab.bounding_box(css("#inspected-map"))
+    expect map.y >= 0.0 and map.y + map.height <= 720.0
+  }
+}

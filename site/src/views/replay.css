@@ -2,8 +2,12 @@
   --chart-left: 4.75rem;
   --chart-right: 0.9rem;
 
+  /* This is the height of a map and its caption, which the chart beside it matches. */
+  --town-height: calc((100cqw - 1.5rem) * 4 / 13 * 490 / 760 + 1lh + 0.7rem);
+
+  container-type: inline-size;
   display: grid;
-  grid-template: auto auto auto 11rem / minmax(0, 9fr) minmax(0, 4fr);
+  grid-template-columns: minmax(0, 9fr) minmax(0, 4fr);
   gap: 0.75rem 1.5rem;
 }
 
@@ -12,7 +16,7 @@
 .scrubber button { flex: 0 0 6.25rem }
 .scrubber input { flex: 1; min-width: 0 }
 
-.charts, .towns { position: relative; display: grid; grid-row: span 3; grid-template-rows: subgrid }
+.charts, .towns { position: relative; display: grid; grid-template-rows: var(--town-height) var(--town-height) 11rem; gap: 0.75rem }
 .pointing-area { position: absolute; inset: 2.8rem var(--chart-right) 1.6rem var(--chart-left); cursor: crosshair; touch-action: pan-y }
 .cursor { position: absolute; inset-block: 0; border-left: 1px dashed var(--muted-foreground) }
 
@@ -21,9 +25,14 @@ figcaption { margin-block: 0.2rem 0.5rem }
 .readout { display: grid; place-content: center; margin: 0; text-align: center }
 .readout strong { font-size: 2rem; font-variant-numeric: tabular-nums }
 
+/* The maps stay beside the table, to show the moment of the row that's picked. */
+@media (width >= 52rem) {
+  .towns { position: sticky; top: 0.5rem; grid-row: span 2; align-self: start }
+}
+
 @media (width < 52rem) {
   .replay { display: flex; flex-direction: column }
   .scrubber { position: sticky; top: 0; z-index: 2; padding-block: 0.5rem; background: var(--paper) }
-  .charts { grid-template-rows: 16rem 16rem 11rem; gap: 0.75rem }
-  .towns { grid-template: none / repeat(auto-fit, minmax(15rem, 1fr)); gap: 0.75rem }
+  .charts { grid-template-rows: 16rem 16rem 11rem }
+  .towns { grid-template: none / repeat(auto-fit, minmax(15rem, 1fr)) }
 }

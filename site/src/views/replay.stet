@@ -1,12 +1,13 @@
-// The charts of a finished day, beside maps of both towns at whichever moment is picked.
+// The charts and table of a finished day, beside maps of both towns at whichever moment is picked.
 import icons { Icon }
+import ./bus_by_bus { BusByBus, Findings }
 import ./charts { PathChart, SavingsChart }
 import ./timeline { percent_of_day }
 import ./town_map { TownMap }
 import ./words
-import ../rules/shift { Record, Shift }
+import ../rules/shift { Record, Shift, record_at }
 
-pub view Replay(shift: Shift) {
+pub view Replay(shift: Shift, findings: Findings) {
   live last = Int(shift.records.size) - 1
 
   // This is a position among the day's records.
@@ -81,6 +82,9 @@ pub view Replay(shift: Shift) {
         <TownMap day={shift.day} moment={@record.uninspected} has_inspector={false}/>
       </figure>
       <Readout record={@record}/>
+    </div>
+    <div class="rows">
+      <BusByBus findings={findings} cursor={@cursor} on.pick={pick(record_at(value))}/>
     </div>
   </section>
 }

@@ -1,11 +1,9 @@
 // The screen at the end of a day.
 import worker
-import ./bus_by_bus { BusByBus, Findings }
+import ./bus_by_bus { Findings, name_of }
 import ./figures { Figures }
-import ./livery { Livery }
 import ./replay { Replay }
 import ./star_row { StarRow }
-import ./words
 import ../game
 import ../rules/day { Day }
 import ../rules/play { Play }
@@ -28,8 +26,7 @@ pub view Report() {
     mabel={@result.mabel_minutes}
     findings={@findings}
   />
-  <Replay shift={game.shift}/>
-  <BusByBus findings={@findings}/>
+  <Replay shift={game.shift} findings={@findings}/>
   <Figures result={@result}/>
 }
 
@@ -64,8 +61,7 @@ fn summary(saved: Int) -> Text {
 }
 
 fn blame(visit: Visit) -> Text {
-  bus = "{Livery.all[visit.bus].label} at {words.clock(visit.from)}"
-  "Your costliest bus was {bus}: {amount(visit.minutes_against_mabel)}."
+  "Your costliest bus was {name_of(visit)}: {amount(visit.minutes_against_mabel)}."
 }
 
 fn amount(minutes: Int) -> Text {
