@@ -2,6 +2,7 @@
 import router
 import ./logbook
 import ./rules/day { Day }
+import ./rules/play { Play }
 import ./rules/shift { Shift }
 import ./rules/spacing { Spacing }
 
@@ -24,6 +25,9 @@ const near_distance = 25
 pub var shift = Shift(:monday)
 pub var phase = Phase.briefing
 pub var pace = Pace.steady
+
+// The second at which the player took this day over. Anything earlier is a replay.
+pub var joined_at = 0
 var grips = Set<Grip>()
 
 pub live is_signalling = @grips.size > 0
@@ -31,10 +35,18 @@ pub live current = @shift.current()
 pub live spacing = Spacing(@shift.inspected)
 pub live is_bus_near = @spacing.distance <= near_distance
 
-pub fn open(day: Day) {
-  @shift = Shift(day)
+pub fn open(day: Day) { join(Shift(day), :briefing) }
+
+pub fn try_again_from(second: Size) {
+  join(Play(@shift).replay(until: second), :playing)
+  wait_for_grip()
+}
+
+fn join(take other: Shift, next: Phase) {
+  @joined_at = other.now()
+  @shift = other
   wait_for_grip.stop()
-  enter(:briefing)
+  enter(next)
 }
 
 pub fn play() {
@@ -42,7 +54,7 @@ pub fn play() {
   if @phase is :briefing | :paused { enter(:playing) }
 }
 
-// A pause drops the signal, so the clock stays stopped while the player takes hold again.
+// The signal is down after a pause or a new try, so the clock waits while the player takes hold.
 action wait_for_grip() {
   restart if running
 

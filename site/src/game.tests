@@ -1,5 +1,8 @@
 import test_tabs { BrowserTab, css, open_tab, wait }
-import ./helpers { is_red_at_post, open_quietly, reach, start_monday }
+import ./helpers {
+  finish_monday_with_one_hold, hold_until_and_clock_off, is_red_at_post, open_quietly, reach,
+  rows_shown, second_shown, start_monday, total_shown, try_again_from_row,
+}
 
 with test_tabs
 
@@ -165,4 +168,63 @@ test "the browser asks before a reload just when a day is half played" {
   tab = reach(reached)
   tab.reload()
   expect tab.browser_messages().has("Leave site?") == (reached is :playing | :paused)
+}
+
+test "trying again from a row opens at its second, with the towns and the score as they were" {
+  set_time_limit(2m)
+  tab = finish_monday_with_one_hold()
+  try_again_from_row(tab, 2)
+  expect second_shown(tab) == 357 and tab.is_focused(css("#hold"))
+  expect tab.texts(css(".total strong")) == ["102 min", "91 min"]
+  expect tab.texts(css(".balance > *"))[..2] == ["Lost so far", "11 min"]
+
+  hold_until_and_clock_off(tab, 453)
+  expect tab.is_visible("You cost the town 890 minutes")
+  expect rows_shown(tab)[..2] == ["2:00, Red, 125, 0, −982", "2:05, Blue, 61, 62, +3"]
+  expect total_shown(tab) == "−5,982"
+}
+
+test "a day that's tried again from its costliest bus counts, and can be tried again in turn" {
+  set_time_limit(2m)
+  tab = finish_monday_with_one_hold()
+  earlier = rows_shown(tab)
+  tab.click(css(".headline .try-again"))
+  expect second_shown(tab) == 4913
+  expect tab.texts(css(".balance > *"))[..2] == ["Lost so far", "600 min"]
+
+  hold_until_and_clock_off(tab, 5713)
+  expect tab.is_visible("You saved the town 2,095 minutes") and tab.count(css(".hold-mark")) == 2
+  expect tab.attribute(css(".headline .stars"), "aria-label") == "1 of 3 stars"
+  expect tab.attribute(css(".day.monday .stars"), "aria-label") == "1 of 3 stars"
+  rows = rows_shown(tab)
+  expect rows.size == 23 and total_shown(tab) == "−2,997"
+  expect rows[..11] == earlier[..11] and rows[11] == "3:21, Yellow, 765, 747, +293"
+  expect tab.is_visible("Your costliest bus was Red at 2:00: 982 minutes.")
+
+  // The later hold goes, and the earlier one stays.
+  try_again_from_row(tab, 12)
+  helpers.clock_off(tab)
+  expect rows_shown(tab) == earlier and tab.count(css(".hold-mark")) == 1
+}
+
+test "the clock waits two seconds for a press, whichever way the button was pressed" {
+  key = each("enter", "space")
+  tab = finish_monday_with_one_hold()
+  wait(100ms)
+  tab.press_in(css(".headline .try-again"), key)
+  wait(1900ms)
+  expect second_shown(tab) == 4913 and tab.attribute(css("#hold"), "aria-pressed") == "false"
+  wait(1s)
+  expect second_shown(tab) > 4913
+}
+
+test "starting over goes back to 2:00, with no holds" {
+  tab = finish_monday_with_one_hold()
+  try_again_from_row(tab, 12)
+  tab.press("p")
+  tab.click("Start over")
+  expect second_shown(tab) == 0
+  tab.click("Start the day")
+  helpers.clock_off(tab)
+  expect tab.is_visible("You made no difference")
 }

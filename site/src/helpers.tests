@@ -94,13 +94,32 @@ pub fn finish_monday_with_one_hold() -> BrowserTab {
   tab
 }
 
+// Waits for the report's table, and tries again from a row, of which the first is 1.
+pub fn try_again_from_row(tab: BrowserTab, place: Int) {
+  wait(100ms)
+  tab.click(css(".visit:nth-child({place}) .try-again"))
+}
+
+// Takes over a day that's waiting for a press, keeps the button down until this second, and clocks
+// off. A bus has to be at the post all that time, so that a frame is 8 seconds.
+pub fn hold_until_and_clock_off(tab: BrowserTab, second: Int) {
+  tab.key_down("space")
+  while second_shown(tab) < second { wait(250ms) }
+  expect second_shown(tab) == second
+  tab.key_up("space")
+  clock_off(tab)
+}
+
 // Waits for the report's table, and writes each row as the ticket's cases do.
 pub fn rows_shown(tab: BrowserTab, which: Str = ".visit") -> List<Text> {
   wait(100ms)
   tab.texts(css("{which} td:nth-child(-n + 5)")).chunks(5).map(cells => cells.join(", "))
 }
 
-pub fn total_shown(tab: BrowserTab) -> Text { tab.texts(css(".sum td"))[0] }
+pub fn total_shown(tab: BrowserTab) -> Text {
+  wait(100ms)
+  tab.texts(css(".sum td"))[0]
+}
 
 // Plays as a person would, holding each bus for as long as the gauge says to.
 pub fn follow_gauge(tab: BrowserTab, seconds: Int) {

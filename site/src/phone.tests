@@ -122,3 +122,40 @@ test "on each day, the start button is wholly on the first screen, with or witho
     }
   }
 }
+
+test "the report's table fits, and trying again from its last row puts the whole game on the screen" {
+  set_time_limit(3m)
+  tab = open_sized(360, 640, each(false, true))
+  tab.click("Start the day")
+  tab.key_down("space")
+  wait(5020ms)
+  tab.key_up("space")
+  clock_off(tab)
+  for size in phones + tablets {
+    screen = resize(tab, size)
+    expect helpers.total_shown(tab) == "−5,882"
+    expect not tab.overflows_horizontally(css("html, .visits, .visits td, .try-again"))
+    helpers.try_again_from_row(tab, 21)
+    expect_whole_game_on(tab, screen)
+    clock_off(tab)
+  }
+}
+
+test "the table fits the smallest phone with the widest figures that a day can have" {
+  set_time_limit(3m)
+  tab = open_sized(360, 640, true)
+  for label in ["Brisk", "Start the day"] { tab.click(label) }
+  clock_off(tab)
+
+  // Yellow has the longest name, and is held from 2:11 until the day ends.
+  helpers.try_again_from_row(tab, 3)
+  tab.key_down("space")
+  wait(200s)
+  expect helpers.rows_shown(tab, ".costliest") == ["2:11, Yellow, 10,095, 13, −65,811"]
+
+  // A scroll bar would take 15 pixels.
+  for width in [360, 345] {
+    tab.resize(width, 640)
+    expect not tab.overflows_horizontally(css("html, .visits, .visits td, .try-again"))
+  }
+}

@@ -20,7 +20,7 @@ live is_on = storage.slot("sound", true)
 var audio: AudioContext? = none
 
 live ticks = game.shift.seconds_into_hold() / held_seconds_per_tick
-live finished_holds = game.shift.holds.count(hold => hold.until < game.shift.now())
+live finished_holds = game.shift.holds.count(hold => game.joined_at < hold.until < game.shift.now())
 
 live current_cause =
   game.shift.day.upsets().first_where(upset => upset.covers(game.shift.now()))?.cause

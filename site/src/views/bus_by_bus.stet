@@ -2,6 +2,7 @@
 import extra/data_table
 import ./livery { Livery }
 import ./words
+import ../game
 import ../rules/review { Visit, costliest }
 import ../rules/shift { record_at }
 
@@ -36,6 +37,7 @@ view VisitTable(visits: List<Visit>, cursor: Int, on.pick: Size) {
       sortable: false,
       numeric: true,
     ),
+    data_table.Column { ..data_table.actions_column("Try again"), width: none },
   ]
 
   // All the rows go on one page.
@@ -65,6 +67,7 @@ view VisitTable(visits: List<Visit>, cursor: Int, on.pick: Size) {
       <tr class="sum">
         <th scope="row" colspan="4">"Total: your saving less Mabel’s"</th>
         <td><Minutes count={visits.sum(visit => visit.minutes_against_mabel)}/></td>
+        <td></td>
       </tr>
     }
   </data_table.Table>
@@ -86,8 +89,13 @@ view Cell(visit: Visit, field: Text, is_picked: Bool, on.pick) {
     "bus" => <span><i class="swatch" style.background-color={livery.color}></i>{livery.label}</span>
     "seconds_held" => <span>{visit.seconds_held.with_commas()}</span>
     "mabel_seconds" => <span>{visit.mabel_seconds.with_commas()}</span>
-    else => <Minutes count={visit.minutes_against_mabel}/>
+    "minutes_against_mabel" => <Minutes count={visit.minutes_against_mabel}/>
+    else => <TryAgainButton visit={visit}/>
   }
+}
+
+pub view TryAgainButton(visit: Visit) {
+  <button class="small try-again" on.click={game.try_again_from(visit.from)}>"Try again from here"</button>
 }
 
 pub fn name_of(visit: Visit) -> Text {

@@ -1,6 +1,6 @@
 // The screen at the end of a day.
 import worker
-import ./bus_by_bus { Findings, name_of }
+import ./bus_by_bus { Findings, TryAgainButton, name_of }
 import ./figures { Figures }
 import ./replay { Replay }
 import ./star_row { StarRow }
@@ -50,7 +50,7 @@ view Headline(day: Day, saved: Int, mabel: Int, findings: Findings) {
     if findings is :pending {
       <p class="blame"></p>
     } else if findings is :ready(visits) and costliest(visits) is some(worst) {
-      <p class="blame"><span>{blame(worst)}</span></p>
+      <p class="blame"><span>{blame(worst)}</span><TryAgainButton visit={worst}/></p>
     }
   </section>
 }
