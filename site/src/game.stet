@@ -1,5 +1,6 @@
 // The state of the game, and the clock that drives it.
 import router
+import worker
 import ./logbook
 import ./rules/day { Day }
 import ./rules/play { Play }
@@ -35,11 +36,22 @@ pub live current = @shift.current()
 pub live spacing = Spacing(@shift.inspected)
 pub live is_bus_near = @spacing.distance <= near_distance
 
+live chosen_day = @shift.day
+live kept_best = (logbook.play_on(@chosen_day), logbook.best_on(@chosen_day))
+var checked_best: (Play?, Int?) = (none, none)
+
+// The play behind the day's best score, once it has been seen to earn that score.
+pub live best_play = if @kept_best == @checked_best { @kept_best.0 } else { none }
+
 pub fn open(day: Day) { join(Shift(day), :briefing) }
 
 pub fn try_again_from(second: Size) {
   join(Play(@shift).replay(until: second), :playing)
   wait_for_grip()
+}
+
+pub fn see_best() {
+  if @best_play is some(best) { join(best.replay(), :report) }
 }
 
 fn join(take other: Shift, next: Phase) {
@@ -67,7 +79,7 @@ pub fn pause() {
 
 pub fn clock_off() {
   @shift.run_out()
-  logbook.record(@shift.day, @shift.minutes_saved())
+  logbook.record(Play(@shift), @shift.minutes_saved())
   enter(:report)
 }
 
@@ -104,6 +116,16 @@ task run_clock {
   }
 
   clock_off()
+}
+
+task check_best {
+  restart on @kept_best
+
+  (some(kept), some(score)) = copy @kept_best else return
+
+  // If there's no worker to be had, this takes the page no longer than clocking off does.
+  is_sound = await worker.run(() => kept.earns(score)) else kept.earns(score)
+  if is_sound { @checked_best = (kept, score) }
 }
 
 // A key that's let go in another window is never reported.

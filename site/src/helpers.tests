@@ -86,12 +86,17 @@ pub fn clock_off(tab: BrowserTab) {
 
 // Signals for the day's first 160 seconds, and never again.
 pub fn finish_monday_with_one_hold() -> BrowserTab {
-  tab = start_monday()
+  tab = open_quietly()
+  play_one_hold(tab)
+  tab
+}
+
+pub fn play_one_hold(tab: BrowserTab) {
+  tab.click("Start the day")
   tab.key_down("space")
   wait(5020ms)
   tab.key_up("space")
   clock_off(tab)
-  tab
 }
 
 // Waits for the report's table, and tries again from a row, of which the first is 1.

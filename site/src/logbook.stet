@@ -2,8 +2,11 @@
 import json { Json }
 import storage
 import ./rules/day { Day }
+import ./rules/play { Play }
+import ./rules/shift { Hold }
 
-data Best { day: Day, minutes_saved: Int }
+// The holds are only read when they're wanted, so that damage to them can't lose any score.
+data Best { day: Day, minutes_saved: Int, holds: json.RawJson? = none }
 data Logbook { bests: List<Best> = [] }
 Best is Json
 Logbook is Json
@@ -11,33 +14,36 @@ Logbook is Json
 live logbook = storage.slot("logbook", Logbook {})
 
 // The most minutes saved on this day, if it has ever been finished.
-pub fn best_on(day: Day) -> Int? { @logbook.value.best_on(day) }
+pub fn best_on(day: Day) -> Int? { @logbook.value.best_on(day)?.minutes_saved }
 
-pub fn record(day: Day, minutes_saved: Int) {
-  @logbook.change(it => it.add(Best { day, minutes_saved }))
+// The play that's kept with the day's best score. Nothing here checks that it earns that score.
+pub fn play_on(day: Day) -> Play? {
+  kept = try @logbook.value.best_on(day)?.holds
+  Play { day, holds: try json.try_decode<List<Hold>>(kept.text()) }
 }
 
-fn Logbook.best_on(self, day: Day) -> Int? {
-  claim if result is some(minutes_saved) {
-    @bests.has(Best { day, minutes_saved })
+pub fn record(play: Play, minutes_saved: Int) {
+  score = Best { day: play.day, minutes_saved, holds: json.encode_raw(play.holds) }
+  @logbook.change(it => it.add(score))
+}
+
+fn Logbook.best_on(self, day: Day) -> Best? {
+  claim if result is some(found) {
+    @bests.has(found) and found.day == day
   } else {
     every best in @bests { best.day != day }
   }
 
-  @bests.first_where(best => best.day == day)?.minutes_saved
+  @bests.first_where(best => best.day == day)
 }
 
 fn Logbook.add(edit self, score: Best) {
-  // A score replaces the day's best just if it's better, and other days keep theirs.
+  // A score and its play replace the day's best just if it's better, and other days keep theirs.
   spec is_better = every best in old @bests {
     best.day != score.day or best.minutes_saved < score.minutes_saved
   }
 
-  claim if is_better {
-    @best_on(score.day) == score.minutes_saved
-  } else {
-    identical(self, old self)
-  }
+  claim if is_better { @best_on(score.day) == score } else { identical(self, old self) }
 
   claim every best: Best {
     best.day == score.day or @bests.has(best) == (old @bests).has(best)

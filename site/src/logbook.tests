@@ -1,5 +1,10 @@
-import test_tabs { BrowserTab, css, open_tab }
-import ./helpers { clock_off, follow_gauge, open_quietly }
+import test_tabs { BrowserTab, css, open_tab, wait }
+import ./helpers {
+  clock_off, finish_monday_with_one_hold, follow_gauge, hold_until_and_clock_off, open_quietly,
+  play_one_hold, rows_shown, total_shown, try_again_from_row,
+}
+import ./rules/shift { Shift }
+import ./rules/spacing { Spacing }
 
 with test_tabs
 
@@ -48,11 +53,169 @@ test "the report still appears when nothing can be saved" {
   expect tab.is_visible("You made no difference")
 }
 
-test "a day's best is the most that was ever saved on it" (scores: List<Best>) {
-  var book = Logbook {}
-  for score in scores { book.add(score) }
-  for day in Day.all {
-    expect book.best_on(day)
-      == scores.filter(score => score.day == day).map(score => score.minutes_saved).max()
+test "a day's best is the most that was ever saved on it, with the first play that saved it" (
+  results: List<(Day, Int)>,
+) {
+  var book = Logbook {}, scores = List<Best>()
+
+  // Everything comes twice, so that there are ties.
+  for i, (day, minutes_saved) in results + results {
+    scores.push(Best {
+      day,
+      minutes_saved,
+      holds: json.encode_raw([Hold { from: i, until: i + 1 }]),
+    })
+
+    book.add(scores[i])
   }
+
+  for day in Day.all {
+    own = scores.filter(score => score.day == day)
+    most = own.map(score => score.minutes_saved).max()
+    expect book.best_on(day) == own.first_where(score => score.minutes_saved == most)
+  }
+}
+
+// The offer comes once the kept play has been checked.
+fn offers_best(tab: BrowserTab) -> Bool {
+  wait(100ms)
+  tab.is_visible("See your best")
+}
+
+fn see_best(tab: BrowserTab) {
+  expect offers_best(tab)
+  tab.click("See your best")
+}
+
+fn reload(tab: BrowserTab) {
+  tab.reload()
+  tab.set_frame_rate(4)
+}
+
+fn open_with(bests: Str) -> BrowserTab {
+  tab = open_quietly()
+  tab.store(:local, "logbook", "\{\"bests\":[{bests}]}")
+  reload(tab)
+  tab
+}
+
+test "a worse try doesn't lose the best day, whose whole report opens again" {
+  set_time_limit(2m)
+  tab = finish_monday_with_one_hold()
+  expect not offers_best(tab)
+  (report, stored) = (tab.screen(), tab.stored(:local, "logbook"))
+  try_again_from_row(tab, 2)
+  hold_until_and_clock_off(tab, 453)
+  expect tab.is_visible("You cost the town 890 minutes") and total_shown(tab) == "−5,982"
+  tab.click("Show Blue at 2:05")
+
+  see_best(tab)
+  expect tab.is_visible("You cost the town 790 minutes") and tab.is_focused(css("h2"))
+  expect tab.count(css(".visit")) == 0 and not tab.has_text(css(".headline"), "costliest")
+  expect not offers_best(tab) and tab.screen() == report
+
+  reload(tab)
+  see_best(tab)
+  expect not offers_best(tab) and tab.screen() == report
+  expect tab.stored(:local, "logbook") == stored
+}
+
+test "an old best has no play until it's beaten, and the new one can be tried again after a reload" {
+  set_time_limit(3m)
+  tab = open_with(`{"day":"monday","minutes_saved":2000}`)
+  expect tab.is_visible("Your best: 2,000 min") and stars_on(tab, :monday) == "1 of 3 stars"
+  expect not offers_best(tab)
+  play_one_hold(tab)
+  expect tab.is_visible("You cost the town 790 minutes") and not offers_best(tab)
+
+  try_again_from_row(tab, 12)
+  hold_until_and_clock_off(tab, 5713)
+  rows = rows_shown(tab)
+  reload(tab)
+  expect offers_best(tab)
+  for (width, height) in [(360, 640), (640, 360)] {
+    tab.resize(width, height)
+    start = tab.bounding_box("Start the day")
+    expect start.y >= 0.0 and start.y + start.height <= F64(height)
+  }
+
+  see_best(tab)
+  expect tab.is_visible("You saved the town 2,095 minutes") and rows_shown(tab) == rows
+  try_again_from_row(tab, 1)
+  clock_off(tab)
+  expect tab.is_visible("You made no difference") and offers_best(tab)
+  tab.click("Try Monday again")
+  expect tab.is_visible("Your best: 2,095 min")
+}
+
+test "a best whose play is damaged, or doesn't give its score, stays but can't be opened" {
+  set_time_limit(2m)
+  (score, holds, is_sound) = each(
+    (-790, `[{"from":35,"until":160}]`, true),
+    (2000, `[{"from":35,"until":160}]`, false),
+    (-790, `[{"from":35,"until":260}]`, false),
+    // These give the score, but no day has such holds.
+    (-790, `[{"from":0,"until":160}]`, false),
+    (-790, `[{"from":35,"until":160},{"from":35,"until":160}]`, false),
+    (-790, `[{"from":35,"until":160},{"from":20000,"until":9223372036854775807}]`, false),
+    (0, `[{"from":160,"until":35}]`, false),
+    (0, `[{"from":35}]`, false),
+    (0, `"scribble"`, false),
+    (0, `null`, false),
+  )
+  tuesday = `{"day":"tuesday","minutes_saved":0,"holds":[]}`
+  tab = open_with("\{\"day\":\"monday\",\"minutes_saved\":{score},\"holds\":{holds}},{tuesday}")
+  expect tab.is_visible("Your best: {score.with_commas()} min") and offers_best(tab) == is_sound
+
+  // No day has another's offer, even for a moment.
+  tab.click(css(".day.tuesday"))
+  expect not tab.is_visible("See your best") and offers_best(tab)
+  tab.click(css(".day.monday"))
+  expect not tab.is_visible("See your best") and offers_best(tab) == is_sound
+}
+
+test "a tie keeps the earlier play, or the lack of one" {
+  set_time_limit(2m)
+
+  // Holding Yellow for one second at 2:11 makes no difference.
+  holds = each(`,"holds":[{"from":705,"until":706}]`, "")
+  tab = open_with("\{\"day\":\"monday\",\"minutes_saved\":0{holds}}")
+  tab.click("Start the day")
+  clock_off(tab)
+  expect tab.is_visible("You made no difference") and offers_best(tab) == (holds != "")
+  if holds != "" {
+    see_best(tab)
+    expect tab.is_visible("You made no difference") and tab.count(css(".hold-mark")) == 1
+  }
+}
+
+test "a day played just as Mabel plays it opens with every row, and no costliest bus" {
+  set_time_limit(2m)
+  var shift = Shift(:monday)
+  while not shift.is_over() { shift.tick(Spacing(shift.inspected).progress() < 51) }
+  tab = open_with(json.encode(Best {
+    day: :monday,
+    minutes_saved: 5092,
+    holds: json.encode_raw(shift.holds),
+  }))
+
+  see_best(tab)
+  rows = rows_shown(tab)
+  expect rows.size == 26 and rows[5] == "2:28, Yellow, 175, 175, 0" and total_shown(tab) == "0"
+  expect tab.count(css(".costliest")) == 0 and not tab.has_text(css(".headline"), "costliest")
+  expect tab.count(css(".try-again")) == 26
+}
+
+test "a better play in another tab is the one that's offered, and a worse one isn't kept" {
+  set_time_limit(2m)
+  first = finish_monday_with_one_hold()
+  second = open_tab("/")
+  expect offers_best(second) and not offers_best(first)
+  try_again_from_row(first, 2)
+  first.press("p")
+  second.click("Start the day")
+  clock_off(second)
+  first.click("Clock off early")
+  see_best(first)
+  expect first.is_visible("You made no difference") and not offers_best(second)
 }

@@ -111,7 +111,8 @@ test "on each day, the start button is wholly on the first screen, with or witho
       tab.click("Start the day")
       clock_off(tab)
       tab.click("Try {day.label} again")
-      expect tab.is_visible("Your best: 0 min")
+      wait(100ms)
+      expect tab.is_visible("Your best: 0 min") and tab.is_visible("See your best")
     }
 
     for size in phones + tablets {
@@ -126,11 +127,7 @@ test "on each day, the start button is wholly on the first screen, with or witho
 test "the report's table fits, and trying again from its last row puts the whole game on the screen" {
   set_time_limit(3m)
   tab = open_sized(360, 640, each(false, true))
-  tab.click("Start the day")
-  tab.key_down("space")
-  wait(5020ms)
-  tab.key_up("space")
-  clock_off(tab)
+  helpers.play_one_hold(tab)
   for size in phones + tablets {
     screen = resize(tab, size)
     expect helpers.total_shown(tab) == "−5,882"

@@ -28,7 +28,8 @@ live current_cause =
 task count_aloud {
   restart on @ticks
 
-  if @ticks > 0 { play(:tick) }
+  // A best day that's opened may have ended in the middle of a hold.
+  if @ticks > 0 and game.shift.now() > game.joined_at { play(:tick) }
 }
 
 task ring_bus_away {

@@ -20,3 +20,9 @@ pub fn Play.replay(self, until: Size = day_seconds) -> Shift {
   for second in 0..until { shift.tick(@signals_at(second)) }
   shift
 }
+
+// Whether a whole day can be played with just these holds, and saves this many minutes.
+pub fn Play.earns(self, minutes_saved: Int) -> Bool {
+  shift = @replay()
+  shift.holds == @holds and shift.minutes_saved() == minutes_saved
+}

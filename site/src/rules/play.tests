@@ -29,3 +29,6 @@ test "a hold that lasts until the end of the day is replayed" {
   while not shift.is_over() { shift.tick(true) }
   expect Play(shift).replay() == shift and Play(shift).replay(until: 0) == Shift(:monday)
 }
+
+expect Play { day: :monday, holds: [Hold { from: 35, until: 160 }] }.earns(-790)
+expect not Play { day: :tuesday, holds: [Hold { from: 35, until: 160 }] }.earns(-790)

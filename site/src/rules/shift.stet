@@ -1,4 +1,5 @@
 // A day's work. It runs two towns side by side: the player's, and one that has no inspector.
+import json { Json }
 import ./day { Day, day_seconds }
 import ./snapshot { Snapshot, minutes_waited }
 import ./town { Town }
@@ -32,6 +33,7 @@ pub fn record_at(second: Size) -> Size {
 }
 
 pub data Hold { key from: Int, until: Int } where from < until
+pub Hold is Json { is_saved = true }
 
 spec fn is_marked(holds: [Hold], second: Int) -> Bool {
   any hold in holds { hold.from <= second < hold.until }

@@ -11,7 +11,12 @@ pub view Briefing(day: Day) {
     <div class="row">
       <h2>"{day.label}: {day.title}"</h2>
       if logbook.best_on(day) is some(best) {
-        <span class="badge end">"Your best: {words.minutes(best)}"</span>
+        <div class="row end">
+          <span class="badge">"Your best: {words.minutes(best)}"</span>
+          if game.best_play is not none {
+            <button class="small" on.click={game.see_best()}>"See your best"</button>
+          }
+        </div>
       }
     </div>
     <p>{story(day)}</p>

@@ -95,7 +95,9 @@ view Cell(visit: Visit, field: Text, is_picked: Bool, on.pick) {
 }
 
 pub view TryAgainButton(visit: Visit) {
-  <button class="small try-again" on.click={game.try_again_from(visit.from)}>"Try again from here"</button>
+  <button class="small try-again" on.click={game.try_again_from(visit.from)}>
+    "Try again from here"
+  </button>
 }
 
 pub fn name_of(visit: Visit) -> Text {

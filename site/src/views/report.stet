@@ -10,7 +10,10 @@ import ../rules/play { Play }
 import ../rules/review { Visit, costliest, visits_of }
 import ../rules/verdict { Verdict, stars }
 
-pub view Report() {
+// One report can open another, which starts afresh and keeps nothing of this one's.
+pub view Report() { <ReportOfPlay key={game.shift.holds}/> }
+
+view ReportOfPlay() {
   live result = Verdict(game.shift)
   var findings = Findings.pending
 
@@ -41,6 +44,9 @@ view Headline(day: Day, saved: Int, mabel: Int, findings: Findings) {
       <p><StarRow count={stars(saved, mabel)}/><span>{comparison(day, saved, mabel)}</span></p>
     </div>
     <div class="row">
+      if game.best_play is some(best) and best != Play(game.shift) {
+        <button on.click={game.see_best()}>"See your best"</button>
+      }
       <button on.click={game.open(day)}>"Try {day.label} again"</button>
       if day.next() is some(next) {
         <button class="primary" on.click={game.open(next)}>"On to {next.label}"</button>
