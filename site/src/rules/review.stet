@@ -39,6 +39,10 @@ pub fn visits_of(shift: Shift) -> List<Visit> {
   // left is the same as her taking over for the next, and after the last she changes nothing.
   var visits = List<Visit>(), saving_before = saved_by_mabel(shift.day)
   for i, stay in stays {
+    invariant visits.sum(visit => visit.minutes_against_mabel)
+      == saving_before - saved_by_mabel(shift.day)
+    invariant i < stays.size or saving_before == shift.saving()
+
     saving_after = if stays.get(i + 1) is some(next) {
       Waiting(shift.uninspected).minutes() - minutes_waited_under_mabel(next.town)
     } else {

@@ -122,6 +122,13 @@ pub proof fn holds_only_a_leaving_bus(town: Town) {
   }
 }
 
+// A signal that holds no bus leaves no trace, so the holds are all that a replay needs.
+pub proof fn only_holds_matter(town: Town, is_signalling: Bool) {
+  claim if town.ticked(is_signalling) returns some(later) {
+    if town.ticked(later.is_holding) returns some(replayed) { replayed == later }
+  }
+}
+
 // Nobody loses a second aboard without being in the close-up's count.
 pub proof fn counts_everyone_who_is_held(town: Town, is_signalling: Bool) {
   claim if town.ticked(is_signalling) returns some(later) and later.held_count() returns count {

@@ -2,7 +2,9 @@
 import json { Json }
 import ./day { Day, day_seconds }
 import ./snapshot { Snapshot, minutes_waited }
-import ./town { Town }
+import ./town { Town, only_holds_matter }
+
+part history
 
 const seconds_between_records = 10
 
@@ -35,7 +37,7 @@ pub fn record_at(second: Size) -> Size {
 pub data Hold { key from: Int, until: Int } where from < until
 pub Hold is Json { is_saved = true }
 
-spec fn is_marked(holds: [Hold], second: Int) -> Bool {
+pub spec fn is_marked(holds: [Hold], second: Int) -> Bool {
   any hold in holds { hold.from <= second < hold.until }
 }
 
@@ -57,6 +59,9 @@ pub type Shift {
   // There's a record for every tenth second, which shows both towns as they were then.
   claim @records.size == @inspected.now / 10 + 1
   claim if @inspected.now % 10 == 0 { @records[@records.size - 1].shows(@inspected, @uninspected) }
+  // Both towns follow from the day and the holds so far, however the signal came and went.
+  claim follows_from(@inspected, @day, @holds) and follows_from(@uninspected, @day, [])
+  claim every hold in @holds { hold.until <= @inspected.now }
 
 pub fn Shift.new(day: Day) -> Shift {
   claim result.day == day and result.inspected == Town(day.scenario())
@@ -132,6 +137,8 @@ pub fn Shift.tick(edit self, is_signalling: Bool) {
   now = @inspected.now
   if @inspected.is_holding { add_held_second(edit @holds, now - 1) }
   if now % seconds_between_records == 0 { @records.push(record_of(@inspected, @uninspected)) }
+  proof still_follows(old @inspected, @inspected, is_signalling, @day, old @holds, @holds)
+  proof still_follows(old @uninspected, @uninspected, false, @day, [], [])
 }
 
 fn add_held_second(edit holds: List<Hold>, second: Int) {
