@@ -14,13 +14,6 @@ spec fn follows_from(town: Town, day: Day, holds: [Hold]) -> Bool {
   if town_after(day, holds, town.now) is some(played) { played == town }
 }
 
-pub proof fn ignores_later_holds(day: Day, holds: [Hold], others: [Hold], seconds: Int) {
-  require every second in 0..seconds { is_marked(holds, second) == is_marked(others, second) }
-  claim town_after(day, holds, seconds) == town_after(day, others, seconds)
-
-  if seconds > 0 { ignores_later_holds(day, holds, others, seconds - 1) }
-}
-
 proof fn still_follows(
   before: Town,
   after: Town,
@@ -37,6 +30,5 @@ proof fn still_follows(
   require is_marked(holds, before.now) == after.is_holding
   claim follows_from(after, day, holds)
 
-  ignores_later_holds(day, holds, earlier_holds, before.now)
   only_holds_matter(before, is_signalling)
 }

@@ -1,7 +1,7 @@
 // All that's needed to have a day again. Its passengers and trains are always the same, so the rest
 // follows from the holds.
 import ./day { Day, day_seconds }
-import ./shift { Hold, Shift, is_marked, ignores_later_holds, town_after }
+import ./shift { Hold, Shift, is_marked, town_after }
 
 pub data Play { day: Day, holds: List<Hold> }
 
@@ -42,8 +42,6 @@ pub proof fn replays_the_very_day(then: Shift, later: Shift) {
   claim if Play(later).replay(until: then.now()) returns again {
     again.inspected == then.inspected and again.uninspected == then.uninspected
   }
-
-  ignores_later_holds(then.day, then.holds, later.holds, then.now())
 }
 
 // Whether a whole day can be played with just these holds, and saves this many minutes.
