@@ -24,44 +24,71 @@ pub Visit is fields.Fields
 // `town` is as it was when the bus became first in line.
 data Stay { town: Town, bus: BusIndex, seconds_held: Int }
 
-// This plays the rest of the day once for each row, so keep it off the page's thread.
-pub fn visits_of(shift: Shift) -> List<Visit> {
-  require shift.is_over()
+// The table, as far as it has been worked out. Each row plays the rest of the day once more.
+pub type Review {
+  pub readonly visits: List<Visit> = [],
+  stays: List<Stay>,
+  uninspected_minutes: Int,
+  own_saving: Int,
+  mabel_saving: Int,
+  // The day's saving if Mabel takes over after the rows so far.
+  saving: Int,
+}
+  claim @visits.size <= @stays.size
+  claim @visits.sum(visit => visit.minutes_against_mabel) == @saving - @mabel_saving
+  claim @visits.size < @stays.size or @saving == @own_saving
 
+pub fn Review.new(shift: Shift) -> Review {
+  require shift.is_over()
+  claim result.own_saving == shift.saving() and result.mabel_saving == saved_by_mabel(shift.day)
+
+  stays = stays_of(Play(shift))
+  if stays.is_empty() { panic("every day begins with a bus at the post") }
+  Review {
+    stays,
+    uninspected_minutes: Waiting(shift.uninspected).minutes(),
+    own_saving: shift.minutes_saved(),
+    mabel_saving: saved_by_mabel(shift.day),
+    saving: saved_by_mabel(shift.day),
+  }
+}
+
+pub fn Review.is_finished(self) -> Bool { @visits.size == @stays.size }
+
+pub fn Review.add_row(edit self) {
+  require not @is_finished()
+  claim @own_saving == old @own_saving and @mabel_saving == old @mabel_saving
+
+  // Nothing can be held between one bus and the next. So Mabel taking over just after a bus has
+  // left is the same as her taking over for the next, and after the last she changes nothing.
+  saving_after = if @stays.get(@visits.size + 1) is some(next) {
+    @uninspected_minutes - minutes_waited_under_mabel(next.town)
+  } else {
+    @own_saving
+  }
+
+  stay = @stays[@visits.size]
+  var hers = copy stay.town
+  @visits.push(Visit {
+    from: stay.town.now,
+    bus: stay.bus,
+    seconds_held: stay.seconds_held,
+    mabel_seconds: see_off(edit hers, stay.bus, mabel_signals),
+    minutes_against_mabel: saving_after - @saving,
+  })
+
+  @saving = saving_after
+}
+
+// This is too slow for the page's thread.
+pub fn visits_of(shift: Shift) -> List<Visit> {
   // The rows add up to exactly the player's saving less Mabel's.
   claim result.sum(visit => visit.minutes_against_mabel)
     == shift.saving() - saved_by_mabel(shift.day)
 
-  stays = stays_of(Play(shift))
-  if stays.is_empty() { panic("every day begins with a bus at the post") }
-
-  // Nothing can be held between one bus and the next. So Mabel taking over just after a bus has
-  // left is the same as her taking over for the next, and after the last she changes nothing.
-  var visits = List<Visit>(), saving_before = saved_by_mabel(shift.day)
-  for i, stay in stays {
-    invariant visits.sum(visit => visit.minutes_against_mabel)
-      == saving_before - saved_by_mabel(shift.day)
-    invariant i < stays.size or saving_before == shift.saving()
-
-    saving_after = if stays.get(i + 1) is some(next) {
-      Waiting(shift.uninspected).minutes() - minutes_waited_under_mabel(next.town)
-    } else {
-      shift.minutes_saved()
-    }
-
-    var hers = copy stay.town
-    visits.push(Visit {
-      from: stay.town.now,
-      bus: stay.bus,
-      seconds_held: stay.seconds_held,
-      mabel_seconds: see_off(edit hers, stay.bus, mabel_signals),
-      minutes_against_mabel: saving_after - saving_before,
-    })
-
-    saving_before = saving_after
-  }
-
-  visits
+  var review = Review(shift)
+  while not review.is_finished() { review.add_row() }
+  review.visits
 }
 
 fn stays_of(play: Play) -> List<Stay> {

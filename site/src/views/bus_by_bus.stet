@@ -6,20 +6,18 @@ import ../game
 import ../rules/review { Visit, costliest }
 import ../rules/shift { record_at }
 
-// The rows are worked out after the rest of the report has appeared.
-pub type Findings = pending | ready(List<Visit>) | unavailable
-
-// `cursor` is the record that the replay is showing, and `on.pick` gets a row's second.
-pub view BusByBus(findings: Findings, cursor: Int, on.pick: Size) {
+// There are no `visits` until they've been worked out. `cursor` is the record that the replay is
+// showing, and `on.pick` gets a row's second.
+pub view BusByBus(visits: List<Visit>?, cursor: Int, on.pick: Size) {
   <section class="bus-by-bus">
     <h3>"Bus by bus"</h3>
     <p class="muted">
       "Each row has how long you held a bus, how long Mabel would have, and the minutes that your choice gained or lost against hers if she then ran the rest of the day. Pick a row to see that moment in the replay."
     </p>
-    match findings {
-      :pending => <p class="muted">"Mabel is going over your day…"</p>
-      :ready(visits) => <VisitTable visits={visits} cursor={cursor} on.pick={on.pick(value)}/>
-      :unavailable => <p>"The table couldn’t be loaded. Your connection may be down."</p>
+    if visits is some(found) {
+      <VisitTable visits={found} cursor={cursor} on.pick={on.pick(value)}/>
+    } else {
+      <p class="muted">"Mabel is going over your day…"</p>
     }
   </section>
 }

@@ -1,13 +1,14 @@
 // The charts and table of a finished day, beside maps of both towns at whichever moment is picked.
 import icons { Icon }
-import ./bus_by_bus { BusByBus, Findings }
+import ./bus_by_bus { BusByBus }
 import ./charts { PathChart, SavingsChart }
 import ./timeline { percent_of_day }
 import ./town_map { TownMap }
 import ./words
+import ../rules/review { Visit }
 import ../rules/shift { Record, Shift, record_at }
 
-pub view Replay(shift: Shift, findings: Findings) {
+pub view Replay(shift: Shift, visits: List<Visit>?) {
   live last = Int(shift.records.size) - 1
 
   // This is a position among the day's records.
@@ -84,7 +85,7 @@ pub view Replay(shift: Shift, findings: Findings) {
       <Readout record={@record}/>
     </div>
     <div class="rows">
-      <BusByBus findings={findings} cursor={@cursor} on.pick={pick(record_at(value))}/>
+      <BusByBus visits={visits} cursor={@cursor} on.pick={pick(record_at(value))}/>
     </div>
   </section>
 }

@@ -1,13 +1,13 @@
 // The screen at the end of a day.
 import worker
-import ./bus_by_bus { Findings, TryAgainButton, name_of }
+import ./bus_by_bus { TryAgainButton, name_of }
 import ./figures { Figures }
 import ./replay { Replay }
 import ./star_row { StarRow }
 import ../game
 import ../rules/day { Day }
 import ../rules/play { Play }
-import ../rules/review { Visit, costliest, visits_of }
+import ../rules/review { Review, Visit, costliest, visits_of }
 import ../rules/verdict { Verdict, stars }
 
 // One report can open another, which starts afresh and keeps nothing of this one's.
@@ -15,25 +15,34 @@ pub view Report() { <ReportOfPlay key={game.shift.holds}/> }
 
 view ReportOfPlay() {
   live result = Verdict(game.shift)
-  var findings = Findings.pending
+  var visits: List<Visit>? = none
 
   task go_over_day {
     play = Play(game.shift)
-    found = await worker.run(() => visits_of(play.replay()))
-    @findings = if found is some(visits) { :ready(visits) } else { :unavailable }
+    @visits = await worker.run(() => visits_of(play.replay()))
+    if @visits is not none { return }
+
+    // A worker can't be loaded once the connection has gone, so the page does a row in each frame.
+    var review = Review(game.shift)
+    while not review.is_finished() {
+      _ = await Window.next_frame()
+      review.add_row()
+    }
+
+    @visits = review.visits
   }
 
   <Headline
     day={game.shift.day}
     saved={@result.minutes_saved}
     mabel={@result.mabel_minutes}
-    findings={@findings}
+    visits={@visits}
   />
-  <Replay shift={game.shift} findings={@findings}/>
+  <Replay shift={game.shift} visits={@visits}/>
   <Figures result={@result}/>
 }
 
-view Headline(day: Day, saved: Int, mabel: Int, findings: Findings) {
+view Headline(day: Day, saved: Int, mabel: Int, visits: List<Visit>?) {
   <section class="headline">
     <div>
       // The focus goes here and not to a button, so that a last press of the space bar does no
@@ -53,9 +62,9 @@ view Headline(day: Day, saved: Int, mabel: Int, findings: Findings) {
       }
     </div>
     // The line keeps its room while it's worked out, so that the charts don't jump.
-    if findings is :pending {
+    if visits is none {
       <p class="blame"></p>
-    } else if findings is :ready(visits) and costliest(visits) is some(worst) {
+    } else if visits is some(found) and costliest(found) is some(worst) {
       <p class="blame"><span>{blame(worst)}</span><TryAgainButton visit={worst}/></p>
     }
   </section>
