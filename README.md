@@ -41,7 +41,8 @@ The report has a row for each time that a bus left your stop, held or not. A bus
   saving. **The rows add up to exactly your saving less Mabel's.**
 - The row that lost most, or the earliest of those, is marked and named under the headline. If none lost
   anything, none is.
-- Picking a row moves the replay to the last tenth second at or before its time.
+- Picking a row moves the replay to the last moment that it has at or before the row's time. It has one
+  every ten seconds. On a desktop the maps stay beside the table, and on a phone the slider stays above.
 - The table may come after the headline and charts. It never freezes the page or shows another play's
   rows, and it fits a window 360 pixels wide.
 - "Try again from here" goes into play at the row's very second, with your earlier holds and without
@@ -75,13 +76,16 @@ places that are in order.
 | The comparison day has the same passengers. | The two towns start the same, and always have the same clock, the same trains, and the same passengers arriving at the same times. The second always runs as if there were no signal, and nobody is held in it. Until you signal, they stay the same and you've saved exactly nothing. | Making each day's passengers and crowds. |
 | The result is the minutes saved. | They're the second town's minutes of waiting less yours, and within a minute and a half of the exact figure. The running score, the chart, the headline and the best score get them from one function. The charts' record for each tenth second has both towns' positions, gaps, loads, queues and waiting as they were then, and never changes. | That the page shows and saves that figure. |
 | There's a star for each third of Mabel's saving. | Just how many stars each saving earns. Saving nothing, or less, earns none. | That Mabel earns her scores, that she can be beaten, that following the gauge earns a star, and that the target shown is hers for the day. |
-| The best score is remembered. | A score replaces a day's best just if it's better, and the other days keep theirs. The best that's looked up for a day is that day's own. | Keeping it in the browser. |
+| The best score is remembered, with its play. | A score and its play replace a day's best just if the score is better, so a tie changes nothing, and the other days keep theirs. The best that's looked up for a day is that day's own. | Keeping them in the browser, that the play that's kept is the one that was played, and that a damaged play or one that doesn't give its score isn't offered. |
+| The rows add up to your saving less Mabel's. | Their total is exactly your saving less her target. The costliest row is the one that lost most, or the earliest of those, and there's none just when no row lost anything. | Which buses have rows, and every figure in a single row. They're compared on all five days with a slow model that has Mabel take over twice for each row. |
+| A day that's tried again or opened is the very day that was played. | At every second, both towns follow from the day and the holds so far, however the signal came and went. Replaying the holds as far as any second gives both towns just as they were then, and no hold goes past that second. | That the replay's list of holds and its charts are the same too, and that each button opens the right play at the right second. |
 
 All that the page draws, and its buttons, keys and clock, are only tested. The tests compare its totals
 with a count of heads in each second, and its charts with the buses' positions. They compare the gauge
 and the speech bubble, frame by frame, with a town that they run themselves. The phone's layout is
 measured in Chromium at eleven sizes, with and without touch, but hasn't been tried on a real phone. No
-test listens to the sounds.
+test listens to the sounds. Page tests have no real workers, so those were tried by hand in Chromium,
+with and without a connection.
 
 The claims take the route as it's written, and say nothing about a call that panics. That a day's buses
 start in order, and that nobody's journey ends where it began, are checked when the day is made.
@@ -104,6 +108,8 @@ The brief left these open, and this is how they were decided:
 - Only each day's best score and its play outlast the page. A half-played day doesn't, nor any other.
 - A play is its day and its holds. One with just the same holds as your best isn't another play, so its
   report doesn't offer "See your best".
+- "See your best" appears a moment after the page or a day opens, once its play has been replayed and
+  has given just those holds and that score.
 - A phone must show the whole game at once, since a player with a thumb on the button can't scroll.
 - A gap that would read "8.0 stops" is "a full lap". The gauge's needle never hides its words.
 
@@ -124,9 +130,13 @@ one is a desktop however short it is, and may have to scroll if it's under 608 h
 
 ## The code
 
-site/src/game.stet has the state and the clock, logbook.stet saves the scores, and views/ draws
-everything. site/phone.css rearranges the views for a phone. The page uses Stet's look, icons, tabs,
-dialog, tooltips and extra/data_table. It leaves out three parts that might have fitted:
+site/src/game.stet has the state and the clock, logbook.stet saves the scores and their plays, and
+views/ draws everything. site/phone.css rearranges the views for a phone. rules/play.stet replays a day
+from its holds. rules/review.stet works out the table, in a worker, or a row in each frame if no worker
+can be loaded.
+
+The page uses Stet's look, icons, tabs, dialog, tooltips and extra/data_table. It leaves out three parts
+that might have fitted:
 
 - widgets/shortcuts runs a command when a key is pressed, and the main key here is one that's held.
 - widgets/toasts would cover the hold button, so news goes beside the timeline.
