@@ -30,9 +30,15 @@ sound. It doesn't keep a day that's half played, so it asks before you reload or
 
 ## Going over a day
 
-The report has a row for each time that a bus left your stop, held or not. A bus that's still there at
-5:00 has one only if you held it.
+The report's full table has a row for each time that a bus left your stop, held or not. A bus that's
+still there at 5:00 has one only if you held it.
 
+- Every report opens with a short list, in time order: the buses that gained or lost 50 minutes or more
+  against Mabel, and the costliest however little it lost. **The bus that's named as costliest is always
+  listed.** The total is of every bus, listed or not.
+- The table says how many buses are left out. "Show all" lists them, and then reads "Show fewer". It keeps
+  the focus, and the choice isn't remembered. If none would be left out, there's no count and no button.
+  **Switching lists changes no score, no kept play, and not the replay's moment.**
 - A row gives the time at which the bus became first in line, its colour, the seconds that you held it,
   and the seconds that Mabel would have, taking over your town at that time. She signals whenever the
   needle is under 51 of 100.
@@ -43,6 +49,8 @@ The report has a row for each time that a bus left your stop, held or not. A bus
   anything, none is.
 - Picking a row moves the replay to the last moment that it has at or before the row's time. It has one
   every ten seconds. On a desktop the maps stay beside the table, and on a phone the slider stays above.
+- Picking a row also brings the "With you" map and its caption wholly into view, clear of the slider. If
+  they're in view already, the page doesn't move.
 - The table may come after the headline and charts. It never freezes the page or shows another play's
   rows, and it fits a window 360 pixels wide.
 - "Try again from here" goes into play at the row's very second, with your earlier holds and without
