@@ -9,6 +9,7 @@ import ./town { BusIndex, Town, is_at_post }
 import ./verdict { saved_by_mabel }
 
 const mabel_lets_go_at = 51
+pub const minutes_that_matter = 50
 
 // A row of the report's table. `from` is when the bus became first in line at the post.
 pub data Visit {
@@ -144,4 +145,18 @@ pub fn costliest(visits: [Visit]) -> Visit? {
 
   worst = try visits.min_by(visit => visit.minutes_against_mabel)
   if worst.minutes_against_mabel < 0 { worst } else { none }
+}
+
+// The rows that the table opens with.
+pub fn short_list(visits: [Visit]) -> List<Visit> {
+  claim result == visits.filter(visit => {
+    minutes = visit.minutes_against_mabel
+    minutes <= -50 or minutes >= 50 or visit == costliest(visits)
+  })
+
+  // The headline never names a bus that the table leaves out.
+  claim if costliest(visits) is some(worst) { result.has(worst) }
+
+  worst = costliest(visits)
+  visits.filter(visit => visit.minutes_against_mabel.abs() >= minutes_that_matter or visit == worst)
 }

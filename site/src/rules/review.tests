@@ -101,15 +101,25 @@ test "a day played just as Mabel plays it loses nothing on any bus" {
   }
 }
 
-fn costliest_place(minutes: [Int]) -> Size? {
-  costliest(List.filled_by(minutes.size, i => Visit {
+fn rows_of(minutes: [Int]) -> List<Visit> {
+  List.filled_by(minutes.size, i => Visit {
     from: i,
     bus: 0,
     seconds_held: 0,
     mabel_seconds: 0,
     minutes_against_mabel: minutes[i],
-  }))?.from
+  })
 }
+
+fn costliest_place(minutes: [Int]) -> Size? { costliest(rows_of(minutes))?.from }
 
 expect costliest_place([900, -3, -7, 0, -7]) == 2 and costliest_place([-1]) == 0
 expect costliest_place([]) is none and costliest_place([0, 5]) is none
+
+fn listed_places(minutes: [Int]) -> List<Size> { short_list(rows_of(minutes)).map(row => row.from) }
+
+expect listed_places([50, 49, 0, -49, -50, -900, 900]) == [0, 4, 5, 6]
+expect listed_places([]) == [] and listed_places([0, 49]) == []
+
+// The costliest is listed however little it lost, but not a later bus that lost the same.
+expect listed_places([3, -1, 60, -1]) == [1, 2]
