@@ -1,7 +1,7 @@
 import test_tabs { BrowserTab, css, open_tab, wait }
 import ./helpers {
-  finish_monday_with_one_hold, hold_until_and_clock_off, is_red_at_post, open_quietly, reach,
-  rows_shown, second_shown, start_monday, total_shown, try_again_from_row,
+  all_rows, finish_monday_with_one_hold, hold_until_and_clock_off, is_red_at_post, open_quietly,
+  reach, second_shown, start_monday, total_shown, try_again_from_row,
 }
 
 with test_tabs
@@ -180,14 +180,14 @@ test "trying again from a row opens at its second, with the towns and the score 
 
   hold_until_and_clock_off(tab, 453)
   expect tab.is_visible("You cost the town 890 minutes")
-  expect rows_shown(tab)[..2] == ["2:00, Red, 125, 0, −982", "2:05, Blue, 61, 62, +3"]
+  expect all_rows(tab)[..2] == ["2:00, Red, 125, 0, −982", "2:05, Blue, 61, 62, +3"]
   expect total_shown(tab) == "−5,982"
 }
 
 test "a day that's tried again from its costliest bus counts, and can be tried again in turn" {
   set_time_limit(2m)
   tab = finish_monday_with_one_hold()
-  earlier = rows_shown(tab)
+  earlier = all_rows(tab)
   tab.click(css(".headline .try-again"))
   expect second_shown(tab) == 4913
   expect tab.texts(css(".balance > *"))[..2] == ["Lost so far", "600 min"]
@@ -196,7 +196,7 @@ test "a day that's tried again from its costliest bus counts, and can be tried a
   expect tab.is_visible("You saved the town 2,095 minutes") and tab.count(css(".hold-mark")) == 2
   expect tab.attribute(css(".headline .stars"), "aria-label") == "1 of 3 stars"
   expect tab.attribute(css(".day.monday .stars"), "aria-label") == "1 of 3 stars"
-  rows = rows_shown(tab)
+  rows = all_rows(tab)
   expect rows.size == 23 and total_shown(tab) == "−2,997"
   expect rows[..11] == earlier[..11] and rows[11] == "3:21, Yellow, 765, 747, +293"
   expect tab.is_visible("Your costliest bus was Red at 2:00: 982 minutes.")
@@ -204,7 +204,7 @@ test "a day that's tried again from its costliest bus counts, and can be tried a
   // The later hold goes, and the earlier one stays.
   try_again_from_row(tab, 12)
   helpers.clock_off(tab)
-  expect rows_shown(tab) == earlier and tab.count(css(".hold-mark")) == 1
+  expect all_rows(tab) == earlier and tab.count(css(".hold-mark")) == 1
 }
 
 test "the clock waits two seconds for a press, whichever way the button was pressed" {

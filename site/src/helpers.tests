@@ -1,7 +1,11 @@
+import json
 import test_tabs { BrowserTab, css, open_blank_tab, open_tab, wait }
 import ./game { Phase }
 import ./rules/day { Day }
+import ./rules/shift { Shift }
+import ./rules/spacing { Spacing }
 import ./rules/town { Town }
+import ./views/words
 
 // Sound would need a real browser, and a low frame rate makes a long wait quick.
 pub fn open_quietly() -> BrowserTab {
@@ -99,9 +103,44 @@ pub fn play_one_hold(tab: BrowserTab) {
   clock_off(tab)
 }
 
-// Waits for the report's table, and tries again from a row, of which the first is 1.
-pub fn try_again_from_row(tab: BrowserTab, place: Int) {
+// Plays Monday as Mabel would, except that a bus whose row has one of these times is held for that
+// many seconds. It's stored as the day's best, and opened with "See your best".
+pub fn open_like_mabel(tab: BrowserTab, except: [(Str, Int)]) {
+  var shift = Shift(:monday)
+  while not shift.is_over() {
+    (next, time) = (Spacing(shift.inspected), words.clock(shift.now()))
+    chosen = except.first_where(it => it.0 == time)
+    var held = 0
+    while not shift.is_over() and shift.inspected.buses[next.bus].position % 800 == 0 {
+      shift.tick(match chosen {
+        some((_, seconds)) => held < seconds
+        none => Spacing(shift.inspected).progress() < 51
+      })
+
+      held += Int(shift.inspected.is_holding)
+    }
+
+    if next.distance > 0 { shift.tick(false) }
+  }
+
+  best = "\"minutes_saved\":{shift.minutes_saved()},\"holds\":{json.encode(shift.holds)}"
+  tab.store(:local, "logbook", "\{\"bests\":[\{\"day\":\"monday\",{best}}]}")
+  tab.reload()
+  tab.set_frame_rate(4)
   wait(100ms)
+  tab.click("See your best")
+  wait(100ms)
+}
+
+// Waits for the report's table, and has it list every bus if it doesn't already.
+pub fn show_all(tab: BrowserTab) {
+  wait(100ms)
+  if tab.is_visible("Show all") { tab.click("Show all") }
+}
+
+// Tries again from a row of the full table, of which the first is 1.
+pub fn try_again_from_row(tab: BrowserTab, place: Int) {
+  show_all(tab)
   tab.click(css(".visit:nth-child({place}) .try-again"))
 }
 
@@ -119,6 +158,11 @@ pub fn hold_until_and_clock_off(tab: BrowserTab, second: Int) {
 pub fn rows_shown(tab: BrowserTab, which: Str = ".visit") -> List<Text> {
   wait(100ms)
   tab.texts(css("{which} td:nth-child(-n + 5)")).chunks(5).map(cells => cells.join(", "))
+}
+
+pub fn all_rows(tab: BrowserTab) -> List<Text> {
+  show_all(tab)
+  rows_shown(tab)
 }
 
 pub fn total_shown(tab: BrowserTab) -> Text {

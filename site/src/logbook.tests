@@ -1,7 +1,7 @@
 import test_tabs { BrowserTab, css, open_tab, wait }
 import ./helpers {
-  clock_off, finish_monday_with_one_hold, follow_gauge, hold_until_and_clock_off, open_quietly,
-  play_one_hold, rows_shown, total_shown, try_again_from_row,
+  all_rows, clock_off, finish_monday_with_one_hold, follow_gauge, hold_until_and_clock_off,
+  open_quietly, play_one_hold, total_shown, try_again_from_row,
 }
 import ./rules/shift { Shift }
 import ./rules/spacing { Spacing }
@@ -107,6 +107,7 @@ test "a worse try doesn't lose the best day, whose whole report opens again" {
   try_again_from_row(tab, 2)
   hold_until_and_clock_off(tab, 453)
   expect tab.is_visible("You cost the town 890 minutes") and total_shown(tab) == "−5,982"
+  tab.click("Show all")
   tab.click("Show Blue at 2:05")
 
   see_best(tab)
@@ -130,7 +131,7 @@ test "an old best has no play until it's beaten, and the new one can be tried ag
 
   try_again_from_row(tab, 12)
   hold_until_and_clock_off(tab, 5713)
-  rows = rows_shown(tab)
+  rows = all_rows(tab)
   reload(tab)
   expect offers_best(tab)
   for (width, height) in [(360, 640), (640, 360)] {
@@ -140,7 +141,7 @@ test "an old best has no play until it's beaten, and the new one can be tried ag
   }
 
   see_best(tab)
-  expect tab.is_visible("You saved the town 2,095 minutes") and rows_shown(tab) == rows
+  expect tab.is_visible("You saved the town 2,095 minutes") and all_rows(tab) == rows
   try_again_from_row(tab, 1)
   clock_off(tab)
   expect tab.is_visible("You made no difference") and offers_best(tab)
@@ -189,7 +190,7 @@ test "a tie keeps the earlier play, or the lack of one" {
   }
 }
 
-test "a day played just as Mabel plays it opens with every row, and no costliest bus" {
+test "a day played just as Mabel plays it has every row, and no costliest bus" {
   set_time_limit(2m)
   var shift = Shift(:monday)
   while not shift.is_over() { shift.tick(Spacing(shift.inspected).progress() < 51) }
@@ -200,7 +201,7 @@ test "a day played just as Mabel plays it opens with every row, and no costliest
   }))
 
   see_best(tab)
-  rows = rows_shown(tab)
+  rows = all_rows(tab)
   expect rows.size == 26 and rows[5] == "2:28, Yellow, 175, 175, 0" and total_shown(tab) == "0"
   expect tab.count(css(".costliest")) == 0 and not tab.has_text(css(".headline"), "costliest")
   expect tab.count(css(".try-again")) == 26

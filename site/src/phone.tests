@@ -124,6 +124,10 @@ test "on each day, the start button is wholly on the first screen, with or witho
   }
 }
 
+fn expect_table_fits(tab: BrowserTab) {
+  expect not tab.overflows_horizontally(css("html, .visits, .visits td, .try-again, .length > *"))
+}
+
 test "the report's table fits, and trying again from its last row puts the whole game on the screen" {
   set_time_limit(3m)
   tab = open_sized(360, 640, each(false, true))
@@ -131,7 +135,9 @@ test "the report's table fits, and trying again from its last row puts the whole
   for size in phones + tablets {
     screen = resize(tab, size)
     expect helpers.total_shown(tab) == "−5,882"
-    expect not tab.overflows_horizontally(css("html, .visits, .visits td, .try-again"))
+    expect_table_fits(tab)
+    tab.click("Show all")
+    expect_table_fits(tab)
     helpers.try_again_from_row(tab, 21)
     expect_whole_game_on(tab, screen)
     clock_off(tab)
@@ -153,6 +159,9 @@ test "the table fits the smallest phone with the widest figures that a day can h
   // A scroll bar would take 15 pixels.
   for width in [360, 345] {
     tab.resize(width, 640)
-    expect not tab.overflows_horizontally(css("html, .visits, .visits td, .try-again"))
+    for label in ["Show all", "Show fewer"] {
+      tab.click(label)
+      expect_table_fits(tab)
+    }
   }
 }

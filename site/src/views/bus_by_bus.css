@@ -2,6 +2,11 @@
 h3 { margin: 0; font: 700 1.1rem var(--font-heading) }
 p { margin: 0.5rem 0; line-height: 1.6 }
 
+/* Neither the button nor this line changes size when its words do. */
+.length { display: flex; align-items: center; gap: 0.75rem; min-height: 2lh; margin-block: 0.5rem }
+.length p { flex: 1; margin: 0; line-height: inherit }
+.length button { flex: 0 0 8em }
+
 .visits { margin-inline: 0; padding-inline: 0 }
 .visits :global(:is(th, td):first-child) { padding-inline-start: 0.75rem }
 .visits :global(:is(th, td):last-child) { padding-inline-end: 0.75rem; text-align: end }

@@ -3,7 +3,7 @@ import extra/data_table
 import ./livery { Livery }
 import ./words
 import ../game
-import ../rules/review { Visit, costliest }
+import ../rules/review { Visit, costliest, minutes_that_matter, short_list }
 import ../rules/shift { record_at }
 
 // There are no `visits` until they've been worked out. `cursor` is the record that the replay is
@@ -23,6 +23,9 @@ pub view BusByBus(visits: List<Visit>?, cursor: Int, on.pick: Size) {
 }
 
 view VisitTable(visits: List<Visit>, cursor: Int, on.pick: Size) {
+  var shows_all = false
+  live mattered = short_list(visits)
+  live listed = if @shows_all { visits } else { @mattered }
   live worst = costliest(visits)
   live columns = [
     data_table.column("from", "Time", sortable: false),
@@ -40,8 +43,17 @@ view VisitTable(visits: List<Visit>, cursor: Int, on.pick: Size) {
 
   // All the rows go on one page.
   live query = data_table.Query { page_size: visits.size }
-  live table = data_table.table(visits, visit => "{visit.from}", @columns, @query)
+  live table = data_table.table(@listed, visit => "{visit.from}", @columns, @query)
 
+  // The button is above the rows, so that it stays on the screen as they come and go.
+  if @mattered.size < visits.size {
+    <div class="length">
+      <p class="muted" role="status">{left_out(visits.size - @listed.size)}</p>
+      <button on.click={@shows_all = not @shows_all}>
+        if @shows_all { "Show fewer" } else { "Show all" }
+      </button>
+    </div>
+  }
   <data_table.Table table={@table} label="Bus by bus" cards={false} class="visits">
     view body() {
       for index, row in @table.page key row.id {
@@ -63,13 +75,21 @@ view VisitTable(visits: List<Visit>, cursor: Int, on.pick: Size) {
         </data_table.TableRow>
       }
       <tr class="sum">
-        <th scope="row" colspan="4">"Total: your saving less Mabel’s"</th>
+        <th scope="row" colspan="4">"Total for all buses: your saving less Mabel’s"</th>
         <td><Minutes count={visits.sum(visit => visit.minutes_against_mabel)}/></td>
         <td></td>
       </tr>
     }
   </data_table.Table>
 }
+
+fn left_out(count: Int) -> Text {
+  if count == 0 { return "Every bus is listed." }
+  buses = count.with_noun("bus is", "buses are")
+  "{buses} left out, for gaining or losing under {minutes_that_matter} minutes."
+}
+
+expect left_out(1) == "1 bus is left out, for gaining or losing under 50 minutes."
 
 view Cell(visit: Visit, field: Text, is_picked: Bool, on.pick) {
   livery = Livery.all[visit.bus]

@@ -1,12 +1,15 @@
-import test_tabs { css, wait }
-import ../helpers { clock_off, finish_monday_with_one_hold, rows_shown, start_monday, total_shown }
+import test_tabs { BrowserTab, css, wait }
+import ../helpers {
+  all_rows, clock_off, finish_monday_with_one_hold, open_like_mabel, open_quietly, rows_shown,
+  second_shown, show_all, start_monday, total_shown,
+}
 
 with test_tabs
 
 test "a Monday with no holds has a row for each bus that left" {
   tab = start_monday()
   clock_off(tab)
-  rows = rows_shown(tab)
+  rows = all_rows(tab)
   expect rows.size == 21 and total_shown(tab) == "−5,092"
   expect rows[..3] == ["2:00, Red, 0, 0, 0", "2:05, Blue, 0, 0, 0", "2:11, Yellow, 0, 13, −225"]
   expect rows[19..] == ["4:33, Blue, 0, 371, +214", "4:34, Yellow, 0, 718, −173"]
@@ -15,7 +18,7 @@ test "a Monday with no holds has a row for each bus that left" {
 
 test "the costliest bus is marked and named, though it wasn't the one that was held" {
   tab = finish_monday_with_one_hold()
-  rows = rows_shown(tab)
+  rows = all_rows(tab)
   expect tab.is_visible("You cost the town 790 minutes")
   expect rows.size == 21 and total_shown(tab) == "−5,882"
   expect rows[..2] == ["2:00, Red, 125, 0, −982", "2:05, Blue, 0, 62, −170"]
@@ -41,7 +44,7 @@ test "the headline and charts don't wait for the table, and no other play's rows
   tab.click("Try Monday again")
   tab.click("Start the day")
   clock_off(tab)
-  expect rows_shown(tab)[0] == "2:00, Red, 0, 0, 0" and total_shown(tab) == "−5,092"
+  expect all_rows(tab)[0] == "2:00, Red, 0, 0, 0" and total_shown(tab) == "−5,092"
 
   tab.click("On to Tuesday")
   tab.click("Start the day")
@@ -53,7 +56,7 @@ test "the headline and charts don't wait for the table, and no other play's rows
 test "picking a row stops the replay at the last moment that it can show before that time" {
   uses_keyboard = each(false, true)
   tab = finish_monday_with_one_hold()
-  wait(100ms)
+  show_all(tab)
   tab.click("Replay")
 
   // These rows' seconds are 4,913, 357 and 0.
@@ -78,10 +81,103 @@ test "picking a row stops the replay at the last moment that it can show before 
 test "on a desktop, the map of the picked moment is in view beside any row" {
   tab = finish_monday_with_one_hold()
   tab.resize(1280, 720)
-  wait(100ms)
+  show_all(tab)
   for name in ["Yellow at 3:21", "Red at 2:00", "Red at 4:41"] {
     tab.click("Show {name}")
     map = tab.bounding_box(css("#inspected-map"))
     expect map.y >= 0.0 and map.y + map.height <= 720.0
   }
+}
+
+const missed_yellow = "2:28, Yellow, 0, 175, −629"
+
+fn report_like_mabel(except: [(Str, Int)]) -> BrowserTab {
+  tab = open_quietly()
+  open_like_mabel(tab, except)
+  tab
+}
+
+fn expect_short_list(tab: BrowserTab, rows: List<Text>, left_out: Int, total: Str) {
+  expect rows_shown(tab) == rows and total_shown(tab) == total
+  expect tab.texts(css(".length > *"))
+    == ["{left_out} buses are left out, for gaining or losing under 50 minutes.", "Show all"]
+}
+
+test "a day played just as Mabel plays it lists no bus until they're all asked for" {
+  tab = report_like_mabel([])
+  expect_short_list(tab, [], 26, "0")
+  tab.click("Show all")
+  rows = rows_shown(tab)
+  expect rows.size == 26 and rows[5] == "2:28, Yellow, 175, 175, 0" and total_shown(tab) == "0"
+  expect tab.texts(css(".length > *")) == ["Every bus is listed.", "Show fewer"]
+  tab.click("Show fewer")
+  expect_short_list(tab, [], 26, "0")
+}
+
+test "the one bus that mattered is listed alone, and can be picked and tried again" {
+  tab = report_like_mabel([("2:28", 0)])
+  expect tab.is_visible("You saved the town 4,463 minutes")
+  expect_short_list(tab, [missed_yellow], 24, "−629")
+  expect rows_shown(tab, ".costliest") == [missed_yellow]
+  tab.click("Show Yellow at 2:28")
+  expect tab.value("Time of day") == "172"
+  tab.click(css(".visit .try-again"))
+  expect second_shown(tab) == 1721
+}
+
+test "a bus that gained or lost just 50 minutes is listed" {
+  tab = report_like_mabel([("2:28", 0), ("4:13", 48), ("4:29", 31)])
+  rows: List<Text> = [missed_yellow, "4:13, Red, 48, 0, +50", "4:29, Yellow, 31, 0, −50"]
+  expect_short_list(tab, rows, 22, "−629")
+}
+
+test "a bus that gained or lost 49 minutes is left out, and the replay stays at it" {
+  tab = report_like_mabel([("2:28", 0), ("4:13", 49), ("4:40", 162)])
+  expect_short_list(tab, [missed_yellow], 24, "−629")
+  rows = all_rows(tab)
+  expect rows[18] == "4:13, Red, 49, 0, +49" and rows[22] == "4:40, Blue, 162, 84, −49"
+  tab.click("Show Red at 4:13")
+  tab.click("Show fewer")
+  expect_short_list(tab, [missed_yellow], 24, "−629")
+  expect tab.value("Time of day") == "799"
+}
+
+test "the costliest bus is listed however little it lost" {
+  tab = report_like_mabel([("4:44", 8)])
+  expect tab.is_visible("You saved the town 5,082 minutes")
+  expect_short_list(tab, ["4:44, Yellow, 8, 0, −10"], 25, "−10")
+  expect rows_shown(tab, ".costliest") == ["4:44, Yellow, 8, 0, −10"]
+}
+
+test "a table that leaves nothing out has no count or button, and every report opens short" {
+  set_time_limit(2m)
+  tab = report_like_mabel([("4:44", 8)])
+  for label in ["Show all", "Try Monday again", "Start the day"] { tab.click(label) }
+  tab.key_down("space")
+  wait(340s)
+  tab.key_up("space")
+  expect rows_shown(tab) == ["2:00, Red, 10,765, 0, −74,048"] and tab.count(css(".length")) == 0
+
+  for labels in [["See your best"][..], ["Show all", "Try Monday again", "See your best"][..]] {
+    for label in labels { tab.click(label) }
+    expect_short_list(tab, ["4:44, Yellow, 8, 0, −10"], 25, "−10")
+  }
+}
+
+test "switching lists keeps the focus, the score, the kept play and the replay's moment" {
+  key = each(none, some("enter"), some("space"))
+  tab = finish_monday_with_one_hold()
+  short = rows_shown(tab)
+  tab.click("Show Yellow at 3:21")
+  (report, stored) = (tab.screen(), tab.stored(:local, "logbook"))
+  for (label, next, size) in [
+    ("Show all", "Show fewer", 21),
+    ("Show fewer", "Show all", short.size),
+  ] {
+    if key is some(pressed) { tab.press_in(label, pressed) } else { tab.click(label) }
+    expect tab.is_focused(next) and tab.value("Time of day") == "491"
+    expect rows_shown(tab).size == size and total_shown(tab) == "−5,882"
+  }
+
+  expect tab.screen() == report and tab.stored(:local, "logbook") == stored
 }
