@@ -165,3 +165,72 @@ test "the table fits the smallest phone with the widest figures that a day can h
     }
   }
 }
+
+fn expect_map_in_view(tab: BrowserTab, screen: BoundingBox, time: Str) {
+  map = tab.bounding_box(css("#inspected-map"))
+  expect is_inside(map, screen) and not map.overlaps(tab.bounding_box(css(".scrubber")))
+  expect tab.is_visible("With you, at {time}")
+}
+
+test "picking a row of either list brings its map into view, clear of the slider" {
+  set_time_limit(3m)
+  has_touch = each(false, true)
+  tab = open_sized(360, 640, has_touch)
+  helpers.open_like_mabel(tab, [("2:28", 0)])
+  tab.press_in("Show Yellow at 2:28", "enter")
+  expect_map_in_view(tab, resize(tab, (360, 640)), "2:28")
+
+  tab.click("Show all")
+  last = css(".visit:nth-child(25) .row-link")
+  for size in phones + tablets {
+    screen = resize(tab, size)
+    tab.type("Time of day", "0")
+    if has_touch { tab.tap(last) } else { tab.click(last) }
+    wait(500ms)
+    expect_map_in_view(tab, screen, "4:52")
+  }
+}
+
+// Scrolls the page until the top of this element is at about this height in the window.
+fn scroll_until(tab: BrowserTab, selector: Str, top: F64) {
+  tab.scroll_by(css(".bus-by-bus h3"), 0, tab.bounding_box(css(selector)).y - top)
+  wait(500ms)
+}
+
+fn click_at(tab: BrowserTab, selector: Str) {
+  tab.point_at(css(selector), 20, 10)
+  tab.pointer_down()
+  tab.pointer_up()
+  wait(500ms)
+}
+
+test "picking a row moves the page just if its map is off the screen or under the slider" {
+  set_time_limit(3m)
+  tab = open_sized(1280, 720, false)
+  helpers.open_like_mabel(tab, [("2:28", 0)])
+
+  // The slider is 48 pixels high, and only a phone keeps it at the top of the screen.
+  for (size, top, moves) in [
+    ((1280, 720), 2.0, false), ((1280, 720), -6.0, true), ((1280, 720), -300.0, true),
+    ((390, 1000), 50.0, false), ((390, 1000), 40.0, true),
+  ] {
+    screen = resize(tab, size)
+
+    // A desktop's map sticks to the top until the table ends, so this comes at it from below.
+    scroll_until(tab, "html", -5000.0)
+    scroll_until(tab, "#inspected-map", top)
+    expect (tab.bounding_box(css("#inspected-map")).y - top).abs() < 1.0
+    before = tab.bounding_box(css("html"))
+    click_at(tab, ".visit .row-link")
+    expect (tab.bounding_box(css("html")) != before) == moves
+    expect_map_in_view(tab, screen, "2:28")
+  }
+
+  screen = resize(tab, (1280, 720))
+  tab.click("Show all")
+  scroll_until(tab, ".visit:nth-child(25)", 670.0)
+  before = tab.bounding_box(css("html"))
+  click_at(tab, ".visit:nth-child(25) .row-link")
+  expect tab.bounding_box(css("html")) == before
+  expect_map_in_view(tab, screen, "4:52")
+}

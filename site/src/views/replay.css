@@ -20,7 +20,7 @@
 .pointing-area { position: absolute; inset: 2.8rem var(--chart-right) 1.6rem var(--chart-left); cursor: crosshair; touch-action: pan-y }
 .cursor { position: absolute; inset-block: 0; border-left: 1px dashed var(--muted-foreground) }
 
-figure { margin: 0; container-type: inline-size }
+figure { margin: 0; container-type: inline-size; scroll-margin-block: 0.5rem }
 figcaption { margin-block: 0.2rem 0.5rem }
 .readout { display: grid; place-content: center; margin: 0; text-align: center }
 .readout strong { font-size: 2rem; font-variant-numeric: tabular-nums }
@@ -33,6 +33,7 @@ figcaption { margin-block: 0.2rem 0.5rem }
 @media (width < 52rem) {
   .replay { display: flex; flex-direction: column }
   .scrubber { position: sticky; top: 0; z-index: 2; padding-block: 0.5rem; background: var(--paper) }
+  figure { scroll-margin-top: 4.5rem }
   .charts { grid-template-rows: 16rem 16rem 11rem }
   .towns { grid-template: none / repeat(auto-fit, minmax(15rem, 1fr)) }
 }

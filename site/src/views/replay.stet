@@ -1,5 +1,6 @@
 // The charts and table of a finished day, beside maps of both towns at whichever moment is picked.
 import icons { Icon }
+import page
 import ./bus_by_bus { BusByBus }
 import ./charts { PathChart, SavingsChart }
 import ./timeline { percent_of_day }
@@ -32,6 +33,11 @@ pub view Replay(shift: Shift, visits: List<Visit>?) {
   fn pick(position: Int) {
     @is_playing = false
     @cursor = position
+  }
+
+  fn pick_row(second: Size) {
+    pick(record_at(second))
+    if not is_map_in_view() { Window.scroll_into_view("inspected-map") }
   }
 
   fn follow_pointer(event: PointerEvent) {
@@ -85,9 +91,16 @@ pub view Replay(shift: Shift, visits: List<Visit>?) {
       <Readout record={@record}/>
     </div>
     <div class="rows">
-      <BusByBus visits={visits} cursor={@cursor} on.pick={pick(record_at(value))}/>
+      <BusByBus visits={visits} cursor={@cursor} on.pick={pick_row(value)}/>
     </div>
   </section>
+}
+
+// Scrolling leaves a margin round the map, and so would nudge one that's only just in view.
+fn is_map_in_view() -> Bool {
+  map = page.rect("#inspected-map") else panic("the replay has no map")
+  slider = page.rect(".scrubber") else panic("the replay has no slider")
+  map.y >= 0.0 and map.y + map.height <= F64(Window.size().1) and not map.overlaps(slider)
 }
 
 view Charts(shift: Shift) {
