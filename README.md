@@ -51,6 +51,8 @@ still there at 5:00 has one only if you held it.
   every ten seconds. On a desktop the maps stay beside the table, and on a phone the slider stays above.
 - Picking a row also brings the "With you" map and its caption wholly into view, clear of the slider. If
   they're in view already, the page doesn't move.
+- If a click in the table leaves a chart under the mouse, the chart follows it only once it has moved 12
+  pixels or been pressed. Otherwise a tremor would lose the moment.
 - The table may come after the headline and charts. It never freezes the page or shows another play's
   rows, and it fits a window 360 pixels wide.
 - "Try again from here" goes into play at the row's very second, with your earlier holds and without

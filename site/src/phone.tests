@@ -197,8 +197,15 @@ fn scroll_until(tab: BrowserTab, selector: Str, top: F64) {
   wait(500ms)
 }
 
+// Pointing at any smaller element might scroll to it first.
+fn point_on_screen(tab: BrowserTab, x: F64, y: F64) {
+  body = tab.bounding_box(css("body"))
+  tab.point_at(css("body"), x - body.x, y - body.y)
+}
+
 fn click_at(tab: BrowserTab, selector: Str) {
-  tab.point_at(css(selector), 20, 10)
+  box = tab.bounding_box(css(selector))
+  point_on_screen(tab, box.x + 20.0, box.y + 10.0)
   tab.pointer_down()
   tab.pointer_up()
   wait(500ms)
@@ -233,4 +240,27 @@ test "picking a row moves the page just if its map is off the screen or under th
   click_at(tab, ".visit:nth-child(25) .row-link")
   expect tab.bounding_box(css("html")) == before
   expect_map_in_view(tab, screen, "4:52")
+}
+
+test "a chart that slides under the mouse leaves the moment alone until the mouse really moves" {
+  set_time_limit(2m)
+  tab = open_sized(1280, 720, false)
+  helpers.open_like_mabel(tab, [("2:28", 0)])
+  tab.click("Show Yellow at 2:28")
+  (target, top) = each((".visit td:nth-child(3)", 300.0), (".length button", 20.0))
+  if target == ".length button" { tab.click("Show all") }
+  scroll_until(tab, target, top)
+  (x, y) = (tab.bounding_box(css(target)).x + 20.0, top + 10.0)
+  click_at(tab, target)
+  point_on_screen(tab, x + 2.0, y)
+  expect tab.value("Time of day") == "172"
+
+  // Once the mouse has moved, the chart follows it anywhere.
+  var moments = Set.of([tab.value("Time of day")])
+  for away in [16.0, 2.0] {
+    point_on_screen(tab, x + away, y)
+    moments.add(tab.value("Time of day"))
+  }
+
+  expect moments.size == 3
 }

@@ -9,12 +9,16 @@ import ./words
 import ../rules/review { Visit }
 import ../rules/shift { Record, Shift, record_at }
 
+// A hand that's resting on a mouse moves it by fewer pixels than this.
+const tremor = 12.0
+
 pub view Replay(shift: Shift, visits: List<Visit>?) {
   live last = Int(shift.records.size) - 1
 
   // This is a position among the day's records.
   var cursor = Int(shift.records.size) - 1
   var is_playing = false
+  var table_click: (F64, F64)? = none
   live record = shift.records[@cursor]
   live time = @record.inspected.time
 
@@ -46,6 +50,16 @@ pub view Replay(shift: Shift, visits: List<Visit>?) {
     }
   }
 
+  // A click in the table can move the page, and leave a chart under a resting mouse.
+  fn follow_unless_resting(event: PointerEvent) {
+    if @table_click is some((x, y)) and (event.client_x - x).hypot(event.client_y - y) < tremor {
+      return
+    }
+
+    @table_click = none
+    follow_pointer(event)
+  }
+
   <section class="replay">
     <p class="key muted">
       "Each line is a bus, climbing once round the loop. Lines that run together are a bunch. The bars along the bottom are your holds."
@@ -74,7 +88,7 @@ pub view Replay(shift: Shift, visits: List<Visit>?) {
       <div
         class="pointing-area"
         on.pointerdown={follow_pointer(event)}
-        on.pointermove={follow_pointer(event)}
+        on.pointermove={follow_unless_resting(event)}
       >
         <div class="cursor" style.left="{percent_of_day(@time)}%"></div>
       </div>
@@ -90,7 +104,7 @@ pub view Replay(shift: Shift, visits: List<Visit>?) {
       </figure>
       <Readout record={@record}/>
     </div>
-    <div class="rows">
+    <div class="rows" on.pointerup={@table_click = (event.client_x, event.client_y)}>
       <BusByBus visits={visits} cursor={@cursor} on.pick={pick_row(value)}/>
     </div>
   </section>
