@@ -2,8 +2,8 @@
 h3 { margin: 0; font: 700 1.1rem var(--font-heading) }
 p { margin: 0.5rem 0; line-height: 1.6 }
 
-/* Neither the button nor this line changes size when its words do. */
-.length { display: flex; align-items: center; gap: 0.75rem; min-height: 2lh; margin-block: 0.5rem }
+/* The button stays where it is when its words change, or those beside it. */
+.length { display: flex; align-items: baseline; gap: 0.75rem; margin-block: 0.5rem }
 .length p { flex: 1; margin: 0; line-height: inherit }
 .length button { flex: 0 0 8em }
 
@@ -14,7 +14,7 @@ p { margin: 0.5rem 0; line-height: 1.6 }
 .visit:has([aria-current="true"]) { outline: 2px solid var(--primary-text); outline-offset: -2px }
 .costliest > :global(td) { background: color-mix(in srgb, var(--loss) 14%, transparent); font-weight: 700 }
 .swatch { display: inline-block; width: 0.7em; height: 0.7em; margin-inline-end: 0.4em; border-radius: 50% }
-.sum > * { border: 0; color: inherit; font: inherit; font-weight: 700 }
+.sum > * { position: static; border: 0; box-shadow: none; color: inherit; font: inherit; font-weight: 700 }
 .sum td { text-align: end }
 
 /* On a phone, the replay's slider stays at the top of the screen. */

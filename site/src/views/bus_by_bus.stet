@@ -54,7 +54,13 @@ view VisitTable(visits: List<Visit>, cursor: Int, on.pick: Size) {
       </button>
     </div>
   }
-  <data_table.Table table={@table} label="Bus by bus" cards={false} class="visits">
+  <data_table.Table
+    table={@table}
+    label="Bus by bus"
+    empty="No bus made much difference."
+    cards={false}
+    class="visits"
+  >
     view body() {
       for index, row in @table.page key row.id {
         <data_table.TableRow

@@ -106,7 +106,9 @@ fn expect_short_list(tab: BrowserTab, rows: List<Text>, left_out: Int, total: St
 test "a day played just as Mabel plays it lists no bus until they're all asked for" {
   tab = report_like_mabel([])
   expect_short_list(tab, [], 26, "0")
+  expect tab.is_visible("No bus made much difference.")
   tab.click("Show all")
+  expect not tab.is_visible("No bus made much difference.")
   rows = rows_shown(tab)
   expect rows.size == 26 and rows[5] == "2:28, Yellow, 175, 175, 0" and total_shown(tab) == "0"
   expect tab.texts(css(".length > *")) == ["Every bus is listed.", "Show fewer"]
