@@ -88,14 +88,15 @@ places that are in order.
 | There's a star for each third of Mabel's saving. | Just how many stars each saving earns. Saving nothing, or less, earns none. | That Mabel earns her scores, that she can be beaten, that following the gauge earns a star, and that the target shown is hers for the day. |
 | The best score is remembered, with its play. | A score and its play replace a day's best just if the score is better, so a tie changes nothing, and the other days keep theirs. The best that's looked up for a day is that day's own. | Keeping them in the browser, that the play that's kept is the one that was played, and that a damaged play or one that doesn't give its score isn't offered. |
 | The rows add up to your saving less Mabel's. | Their total is exactly your saving less her target. The costliest row is the one that lost most, or the earliest of those, and there's none just when no row lost anything. | Which buses have rows, and every figure in a single row. They're compared on all five days with a slow model that has Mabel take over twice for each row. |
+| The short list has the buses that mattered. | It's just the rows that gained or lost 50 minutes or more, and the costliest, unchanged and in the full table's order. The costliest is always in it. | That the page draws that list, and names the same bus as costliest. The count of those left out, that every report opens short, and that switching lists changes no score, kept play or moment. |
 | A day that's tried again or opened is the very day that was played. | At every second, both towns follow from the day and the holds so far, however the signal came and went. Replaying the holds as far as any second gives both towns just as they were then, and no hold goes past that second. | That the replay's list of holds and its charts are the same too, and that each button opens the right play at the right second. |
 
 All that the page draws, and its buttons, keys and clock, are only tested. The tests compare its totals
 with a count of heads in each second, and its charts with the buses' positions. They compare the gauge
 and the speech bubble, frame by frame, with a town that they run themselves. The phone's layout is
-measured in Chromium at eleven sizes, with and without touch, but hasn't been tried on a real phone. No
-test listens to the sounds. Page tests have no real workers, so those were tried by hand in Chromium,
-with and without a connection.
+measured in Chromium at eleven sizes, with and without touch, and so is the map of a row that's picked.
+Neither has been tried on a real phone. No test listens to the sounds. Page tests have no real workers,
+so those were tried by hand in Chromium, with and without a connection.
 
 The claims take the route as it's written, and say nothing about a call that panics. That a day's buses
 start in order, and that nobody's journey ends where it began, are checked when the day is made.
