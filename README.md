@@ -72,34 +72,38 @@ logbook.stet. Start with the claims on `Town` and `Town.tick`, whose words are d
 and riding.stet. They hold for any passengers, any trains, any use of the signal, and any starting
 places that are in order.
 
+The proofs are of the figures that the rules work out. That the page draws those figures, and that its
+buttons, keys and clock do the right thing, is only tested. Mabel's five targets are written down, and
+only a test checks that she really saves that much.
+
 | Rule | Proved | Only tested |
 |-|-|-|
 | Passengers board in arrival order. | In each second, the first bus at a stop takes the head of its queue just if it has room, its door is free and nobody is getting off. Nobody left in the queue came earlier, and people who come in the same second keep their order. Nobody boards before they've arrived. A bus with room never drives away from someone who has come. | |
 | A bus is never over capacity. | No bus ever has more than 30 riders. | |
 | People get off at their own stops. | Every finished trip ended at the rider's stop, and nobody is carried past theirs. Those who are riding or home are the very people who left the queues, each once, with their own times and stops. A finished trip never changes. | That trips do finish. The claims say what each second brings, and not how long a journey can take. |
 | The signal holds a bus. | A hold begins just when the signal is up and a bus would otherwise have left your stop, and ends just when the signal does. During it, the buses at your stop don't move. The chart's list of holds covers just the seconds that were held, and nobody is held once you've clocked off. | |
-| The close-up counts everyone who is held. | During a hold, the count is of the riders who are going further, in every bus at your stop. Otherwise it's nothing. No second adds more held time than there are people in the count. | The seconds that it counts, and that the speech bubble shows both figures. |
+| The close-up counts everyone who is held. | During a hold, it counts the riders who are going further, in every bus at your stop. At other times it counts nobody. Each second adds at most one second of held time for each person counted. | The seconds that it counts, and that the speech bubble shows both figures. |
 | The gauge advises on the bus at your stop. | Its bus is the first in line at your stop, or else the next to come, and its gaps are that bus's own. The advice is to hold just when the bus is under two stops from the one ahead, or nearer to that than to the one behind. With all three at your stop, the first is always late. | The words for that advice, the names of the bus and its neighbours, and the needle. |
 | Buses keep to the road's rules. | No bus overtakes, passes a closed crossing, or leaves your stop before it has been first in line there for 35 seconds. A bus that's first in line, has finished at the door and has stayed long enough always moves, unless a train or your signal stops it. | That the crossing is closed just when the day has a train, and that the map draws no bus through the barrier or the train. |
-| Time held aboard counts as waiting. | Each second of a hold is added to the wait of each rider at your stop who is going further, including one who has just boarded. Nobody else's held time ever changes. The time in queues starts at nothing, and each second adds one for each person who's left in a queue. The report's average is all of that time, over everyone who has come, and its longest wait is the longest of anyone who's queueing, riding or home. | |
+| Time held aboard counts as waiting. | Each second of a hold is added to the wait of each rider at your stop who is going further, including one who has just boarded. Nobody else's held time ever changes. Queueing time starts at nothing, and grows by a second for each second that each person spends in a queue. The report's average and longest waits count both kinds of time, for everyone who has come, whether they're queueing, riding or home. | |
 | The report says how long the buses were bunched. | It's the seconds that began with all three within one stop of each other, to the nearest minute. | |
 | The comparison day has the same passengers. | The two towns start the same, and always have the same clock, the same trains, and the same passengers arriving at the same times. The second always runs as if there were no signal, and nobody is held in it. Until you signal, they stay the same and you've saved exactly nothing. | Making each day's passengers and crowds. |
-| The result is the minutes saved. | They're the second town's minutes of waiting less yours, and within a minute and a half of the exact figure. The running score, the chart, the headline and the best score get them from one function. The charts' record for each tenth second has both towns' positions, gaps, loads, queues and waiting as they were then, and never changes. | That the page shows and saves that figure. |
-| There's a star for each third of Mabel's saving. | Just how many stars each saving earns. Saving nothing, or less, earns none. | That Mabel earns her scores, that she can be beaten, that following the gauge earns a star, and that the target shown is hers for the day. |
-| The best score is remembered, with its play. | A score and its play replace a day's best just if the score is better, so a tie changes nothing, and the other days keep theirs. The best that's looked up for a day is that day's own. | Keeping them in the browser, that the play that's kept is the one that was played, and that a damaged play or one that doesn't give its score isn't offered. |
-| The rows add up to your saving less Mabel's. | Their total is exactly your saving less her target. The costliest row is the one that lost most, or the earliest of those, and there's none just when no row lost anything. | Which buses have rows, and every figure in a single row. They're compared on all five days with a slow model that has Mabel take over twice for each row. |
+| The result is the minutes saved. | They're the second town's minutes of waiting less yours, and within a minute and a half of the exact figure. Every ten seconds, both towns' positions, gaps, loads, queues and waiting are recorded for the charts, and later seconds don't change that record. | That the running score, the chart, the headline and the best score all use that figure. |
+| There's a star for each third of Mabel's saving. | A third of her target earns one star, two thirds earn two, and all of it earns three. Saving nothing, or less, earns none. | That she can be beaten, that following the gauge earns a star, and that the target shown is hers for the day. |
+| The best score is remembered, with its play. | A score and its play replace a day's best just if the score is better, so a tie changes nothing, and the other days keep theirs. The best that's looked up for a day is that day's own. | That each finished day is entered with its own score and play, and that the browser keeps them. That a play isn't offered if it's damaged or doesn't give its score. |
+| The rows add up to your saving less Mabel's. | Their total is exactly your saving less her target. The costliest row is the one that lost most, or the earliest of those, and there's none just when no row lost anything. | Which buses have rows, their order, and every figure in a single row. A wrong row would still add up, since the next would make up the difference. The rows are compared on all five days with a slow model that has Mabel take over twice for each row. |
 | The short list has the buses that mattered. | It's just the rows that gained or lost 50 minutes or more, and the costliest, unchanged and in the full table's order. The costliest is always in it. | That the page draws that list, and names the same bus as costliest. The count of those left out, that every report opens short, and that switching lists changes no score, kept play or moment. |
-| A day that's tried again or opened is the very day that was played. | At every second, both towns follow from the day and the holds so far, however the signal came and went. Replaying the holds as far as any second gives both towns just as they were then, and no hold goes past that second. | That the replay's list of holds and its charts are the same too, and that each button opens the right play at the right second. |
+| A day that's tried again or opened is the very day that was played. | Playing the same holds again, as far as any second, gives both towns just as they were then, with none of the later holds. A press that held no bus makes no difference. | That the reopened day's list of holds and its charts are the same too, and that each button opens the right play at the right second. |
 
-All that the page draws, and its buttons, keys and clock, are only tested. The tests compare its totals
-with a count of heads in each second, and its charts with the buses' positions. They compare the gauge
-and the speech bubble, frame by frame, with a town that they run themselves. The phone's layout is
-measured in Chromium at eleven sizes, with and without touch, and so is the map of a row that's picked.
-Neither has been tried on a real phone. No test listens to the sounds. Page tests have no real workers,
-so those were tried by hand in Chromium, with and without a connection.
+The tests compare the page's totals with a count of heads in each second, and its charts with the buses'
+positions. They compare the gauge and the speech bubble, frame by frame, with a town that they run
+themselves. The phone's layout is measured in Chromium at eleven sizes, with and without touch, and so is
+the map of a row that's picked. Neither has been tried on a real phone. No test listens to the sounds.
+Page tests have no real workers, so those were tried by hand in Chromium, with and without a connection.
 
-The claims take the route as it's written, and say nothing about a call that panics. That a day's buses
-start in order, and that nobody's journey ends where it began, are checked when the day is made.
+The proofs take the places of the stops and the crossing as given, and don't rule out the page stopping
+with an error (a panic). That a day's buses start in order, and that nobody's journey ends where it
+began, are checked when the day is made.
 
 The brief left these open, and this is how they were decided:
 
