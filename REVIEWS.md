@@ -40,3 +40,45 @@ Yellow at 2:28.
 5. **Should "Start the day" fit a laptop's short window?** README.md warns of scrolling only under 608
    high. At 1366 by 625, on Wednesday with a best score, 37 of the button's 52 pixels are below the
    first screen. Play itself fits.
+
+## 2027-01-08, second review, at 6230a3d
+
+**No bug found.** This looked where the review above didn't, on the released build in Chromium. Again
+there was no real phone, and nobody listened to the sounds.
+
+- **Charts and the figures table.** A separate model was compared with the page on 30 plays, six for each
+  day, from no holds to holding all day. They agreed on every recorded point of both path charts and the
+  savings chart, the hold bars, the passenger count, and all six figures for both towns.
+- **Sounds,** by logging each note: ticks during a hold, the bell at release and the horn for a train.
+  None came during a pause or a replay, or when muted. Mute outlasted a reload.
+- **Leaving and coming back.** Back during play asked first, and Forward gave the paused day. Switching
+  tabs during a hold paused it. A page restored by Back showed and kept a better score from another tab.
+- **Saved plays** that were missing, out of order, out of range, a minute off or another day's all kept
+  their score, and had no "See your best".
+- **Controls.** Pressing straight after "Start the day", each way into and out of a pause, turning the
+  phone during a hold, the slider and chart in turn, and tabbing both ways through the report.
+- **Bad conditions.** The table still came when the worker's script was missing, cut short or replaced
+  by HTML. With the processor slowed six times, the longest stall was 1.3 seconds, at clocking off.
+  Opening 25 reports in a row left no extra elements or workers. Dark mode was readable.
+
+### For the owner to decide
+
+None of these breaks a written rule. The five questions above are still open.
+
+6. **Should the table give up on a stalled connection?** Load the page, have the server take the request
+   for the worker's script and never answer, and finish a day. After 150 seconds the report still said
+   "Mabel is going over your day…". There's no table, "Try again from here" or "See your best", and the
+   next day's table waits too. The score is saved. Once the request was answered or dropped, the table
+   came in half a second.
+7. **Should Replay bring a map into view on a phone, as picking a row does?** At 360 by 640, open a report
+   and press Replay. The "With you" map begins 1,302 pixels down, so the replay runs with neither town on
+   the screen. It's the same at 390 by 844 and 640 by 360.
+8. **Should a long queue keep off the sign before it?** Start Thursday, clock off, and move the slider to
+   3:07. On the "With no inspector" map, the School's 36 people stand on the Market's "11", which is hard
+   to read. It takes a queue of about 35, which Monday and Friday also reach with no inspector. After
+   holding all day, most of the signs are partly covered.
+9. **Should the gauge work in a high-contrast theme?** With forced colours on, start Monday. The needle,
+   the gauge's coloured zones and the timeline's bar aren't visible. The advice in words still is.
+10. **Should there be a way to hold a bus without keeping something pressed?** A bare click on "Hold the
+    bus", with no key or pointer down, does nothing. Voice control and screen readers may send only that,
+    though neither was tried.
