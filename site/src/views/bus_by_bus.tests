@@ -26,6 +26,34 @@ test "the costliest bus is marked and named, though it wasn't the one that was h
   expect tab.is_visible("Your costliest bus was Yellow at 3:21: 1,410 minutes.")
 }
 
+// The line for the buses that are left out, if it's just above the total.
+fn others_shown(tab: BrowserTab) -> List<Text> { tab.texts(css(".others:has(+ .sum)")) }
+
+fn minutes_in(tab: BrowserTab, cells: Str) -> List<Int> {
+  tab.texts(css(cells)).map(text => {
+    text.replace("−", "-").replace(",", "").to_int() else panic("not a figure")
+  })
+}
+
+test "the short list has a line for the buses that it leaves out, and the full list has none" {
+  (holds, rows, listed, others, total) = each(
+    (true, 13, -5851, "8 other buses −31", "−5,882"),
+    (false, 11, -5063, "10 other buses −29", "−5,092"),
+  )
+  tab = open_quietly()
+  if holds {
+    helpers.play_one_hold(tab)
+  } else {
+    tab.click("Start the day")
+    clock_off(tab)
+  }
+
+  expect rows_shown(tab).size == rows and minutes_in(tab, ".visit td:nth-child(5)").sum() == listed
+  expect others_shown(tab) == [others] and total_shown(tab) == total
+  expect tab.count(css(".others button")) == 0
+  expect all_rows(tab).size == 21 and tab.count(css(".others")) == 0 and total_shown(tab) == total
+}
+
 test "a bus that's held all day has the only row" {
   set_time_limit(2m)
   tab = start_monday()
@@ -33,6 +61,7 @@ test "a bus that's held all day has the only row" {
   wait(340s)
   expect tab.is_visible("You cost the town 68,956 minutes")
   expect rows_shown(tab) == ["2:00, Red, 10,765, 0, −74,048"] and total_shown(tab) == "−74,048"
+  expect tab.count(css(".others")) == 0
 }
 
 test "the headline and charts don't wait for the table, and no other play's rows are shown" {
@@ -106,6 +135,7 @@ fn expect_short_list(tab: BrowserTab, rows: List<Text>, left_out: Int, total: St
 test "a day played just as Mabel plays it lists no bus until they're all asked for" {
   tab = report_like_mabel([])
   expect_short_list(tab, [], 26, "0")
+  expect others_shown(tab) == ["26 other buses 0"]
   expect tab.is_visible("No bus made much difference.")
   tab.click("Show all")
   expect not tab.is_visible("No bus made much difference.")
@@ -121,6 +151,7 @@ test "the one bus that mattered is listed alone, and can be picked and tried aga
   expect tab.is_visible("You saved the town 4,463 minutes")
   expect_short_list(tab, [missed_yellow], 24, "−629")
   expect rows_shown(tab, ".costliest") == [missed_yellow]
+  expect others_shown(tab) == ["24 other buses 0"]
   tab.click("Show Yellow at 2:28")
   expect tab.value("Time of day") == "172"
   tab.click(css(".visit .try-again"))
