@@ -123,10 +123,15 @@ pub fn open_like_mabel(tab: BrowserTab, except: [(Str, Int)]) {
     if next.distance > 0 { shift.tick(false) }
   }
 
+  open_as_best(tab, shift)
+}
+
+pub fn open_as_best(tab: BrowserTab, shift: Shift) {
   best = "\"minutes_saved\":{shift.minutes_saved()},\"holds\":{json.encode(shift.holds)}"
-  tab.store(:local, "logbook", "\{\"bests\":[\{\"day\":\"monday\",{best}}]}")
+  tab.store(:local, "logbook", "\{\"bests\":[\{\"day\":\"{shift.day.name}\",{best}}]}")
   tab.reload()
   tab.set_frame_rate(4)
+  tab.click(css(".day.{shift.day.name}"))
   wait(100ms)
   tab.click("See your best")
   wait(100ms)

@@ -3,6 +3,10 @@ import ../helpers {
   all_rows, clock_off, finish_monday_with_one_hold, open_like_mabel, open_quietly, rows_shown,
   second_shown, show_all, start_monday, total_shown,
 }
+import ../rules/day { Day }
+import ../rules/shift { Shift }
+import ../rules/spacing { Spacing }
+import ../rules/verdict { saved_by_mabel }
 
 with test_tabs
 
@@ -52,6 +56,24 @@ test "the short list has a line for the buses that it leaves out, and the full l
   expect others_shown(tab) == [others] and total_shown(tab) == total
   expect tab.count(css(".others button")) == 0
   expect all_rows(tab).size == 21 and tab.count(css(".others")) == 0 and total_shown(tab) == total
+}
+
+test "in either list, the minutes on show add up to the total, which is the saving less Mabel's" {
+  set_time_limit(3m)
+
+  // The player lets each bus go when the needle reaches this mark. Mabel's is 51.
+  (day, mark) = (each(Day.all), each(0, 50, 58))
+  var shift = Shift(day)
+  while not shift.is_over() { shift.tick(Spacing(shift.inspected).progress() < mark) }
+  tab = open_quietly()
+  helpers.open_as_best(tab, shift)
+  for is_full in [false, true] {
+    if is_full { show_all(tab) }
+    column = minutes_in(tab, ".visits tbody td:nth-last-child(2)")
+    total = column.last() else panic("the table has no total")
+    expect column[..column.size - 1].sum() == total
+    expect total == shift.minutes_saved() - saved_by_mabel(day)
+  }
 }
 
 test "a bus that's held all day has the only row" {
