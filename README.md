@@ -36,6 +36,9 @@ still there at 5:00 has one only if you held it.
 - Every report opens with a short list, in time order: the buses that gained or lost 50 minutes or more
   against Mabel, and the costliest however little it lost. **The bus that's named as costliest is always
   listed.** The total is of every bus, listed or not.
+- Whenever buses are left out, a line just above the total has how many they are and their minutes
+  together, even if that's 0. It can't be picked or tried again. **In either list, the minutes on show add
+  up to exactly the total.**
 - The table says how many buses are left out. "Show all" lists them, and then reads "Show fewer". It keeps
   the focus, and the choice isn't remembered. If none would be left out, there's no count and no button.
   **Switching lists changes no score, no kept play, and not the replay's moment.**
@@ -92,7 +95,7 @@ only a test checks that she really saves that much.
 | There's a star for each third of Mabel's saving. | A third of her target earns one star, two thirds earn two, and all of it earns three. Saving nothing, or less, earns none. | That she can be beaten, that following the gauge earns a star, and that the target shown is hers for the day. |
 | The best score is remembered, with its play. | A score and its play replace a day's best just if the score is better, so a tie changes nothing, and the other days keep theirs. The best that's looked up for a day is that day's own. | That each finished day is entered with its own score and play, and that the browser keeps them. That a play isn't offered if it's damaged or doesn't give its score. |
 | The rows add up to your saving less Mabel's. | Their total is exactly your saving less her target. The costliest row is the one that lost most, or the earliest of those, and there's none just when no row lost anything. | Which buses have rows, their order, and every figure in a single row. A wrong row would still add up, since the next would make up the difference. The rows are compared on all five days with a slow model that has Mabel take over twice for each row. |
-| The short list has the buses that mattered. | It's just the rows that gained or lost 50 minutes or more, and the costliest, unchanged and in the full table's order. The costliest is always in it. | That the page draws that list, and names the same bus as costliest. The count of those left out, that every report opens short, and that switching lists changes no score, kept play or moment. |
+| The short list has the buses that mattered. | It's just the rows that gained or lost 50 minutes or more, and the costliest, unchanged and in the full table's order. The costliest is always in it. It and the buses left out come to as many buses, and as many minutes, as the full table. | That the page draws that list and the line for the rest, and names the same bus as costliest. That every report opens short, and that switching lists changes no score, kept play or moment. |
 | A day that's tried again or opened is the very day that was played. | Playing the same holds again, as far as any second, gives both towns just as they were then, with none of the later holds. A press that held no bus makes no difference. | That the reopened day's list of holds and its charts are the same too, and that each button opens the right play at the right second. |
 
 The tests compare the page's totals with a count of heads in each second, and its charts with the buses'

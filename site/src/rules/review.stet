@@ -158,5 +158,21 @@ pub fn short_list(visits: [Visit]) -> List<Visit> {
   claim if costliest(visits) is some(worst) { result.has(worst) }
 
   worst = costliest(visits)
-  visits.filter(visit => visit.minutes_against_mabel.abs() >= minutes_that_matter or visit == worst)
+  visits.filter(visit => matters(visit, worst))
+}
+
+// The rows that the short list gathers in one line.
+pub fn left_out(visits: [Visit]) -> List<Visit> {
+  // With the short list, they account for every bus and every minute.
+  claim short_list(visits).size + result.size == visits.size
+  claim short_list(visits).sum(visit => visit.minutes_against_mabel)
+      + result.sum(visit => visit.minutes_against_mabel)
+    == visits.sum(visit => visit.minutes_against_mabel)
+
+  worst = costliest(visits)
+  visits.filter(visit => not matters(visit, worst))
+}
+
+fn matters(visit: Visit, worst: Visit?) -> Bool {
+  visit.minutes_against_mabel.abs() >= minutes_that_matter or visit == worst
 }

@@ -10,12 +10,14 @@ p { margin: 0.5rem 0; line-height: 1.6 }
 .visits { margin-inline: 0; padding-inline: 0 }
 .visits :global(:is(th, td):first-child) { padding-inline-start: 0.75rem }
 .visits :global(:is(th, td):last-child) { padding-inline-end: 0.75rem; text-align: end }
-.visits :global(tr:not(.sum) > :nth-child(-n + 2)) { text-align: start }
+.visits :global(tr:not(.others, .sum) > :nth-child(-n + 2)) { text-align: start }
 .visit:has([aria-current="true"]) { outline: 2px solid var(--primary-text); outline-offset: -2px }
 .costliest > :global(td) { background: color-mix(in srgb, var(--loss) 14%, transparent); font-weight: 700 }
 .swatch { display: inline-block; width: 0.7em; height: 0.7em; margin-inline-end: 0.4em; border-radius: 50% }
-.sum > * { position: static; border: 0; box-shadow: none; color: inherit; font: inherit; font-weight: 700 }
-.sum td { text-align: end }
+:is(.others, .sum) > * { position: static; box-shadow: none; color: inherit; font: inherit }
+:is(.others, .sum) td { text-align: end }
+.others > * { border-bottom: 1px solid var(--border) }
+.sum > * { border: 0; font-weight: 700 }
 
 /* On a phone, the replay's slider stays at the top of the screen. */
 button { scroll-margin-top: 4.5rem }

@@ -3,7 +3,7 @@ import extra/data_table
 import ./livery { Livery }
 import ./words
 import ../game
-import ../rules/review { Visit, costliest, minutes_that_matter, short_list }
+import ../rules/review { Visit, costliest, left_out, minutes_that_matter, short_list }
 import ../rules/shift { record_at }
 
 // There are no `visits` until they've been worked out. `cursor` is the record that the replay is
@@ -26,6 +26,7 @@ view VisitTable(visits: List<Visit>, cursor: Int, on.pick: Size) {
   var shows_all = false
   live mattered = short_list(visits)
   live listed = if @shows_all { visits } else { @mattered }
+  live others: List<Visit> = if @shows_all { [] } else { left_out(visits) }
   live worst = costliest(visits)
   live columns = [
     data_table.column("from", "Time", sortable: false),
@@ -48,7 +49,7 @@ view VisitTable(visits: List<Visit>, cursor: Int, on.pick: Size) {
   // The button is above the rows, so that it stays on the screen as they come and go.
   if @mattered.size < visits.size {
     <div class="length">
-      <p class="muted" role="status">{left_out(visits.size - @listed.size)}</p>
+      <p class="muted" role="status">{why_left_out(@others.size)}</p>
       <button on.click={@shows_all = not @shows_all}>
         if @shows_all { "Show fewer" } else { "Show all" }
       </button>
@@ -80,22 +81,33 @@ view VisitTable(visits: List<Visit>, cursor: Int, on.pick: Size) {
           }
         </data_table.TableRow>
       }
-      <tr class="sum">
-        <th scope="row" colspan="4">"Total for all buses: your saving less Mabel’s"</th>
-        <td><Minutes count={visits.sum(visit => visit.minutes_against_mabel)}/></td>
-        <td></td>
-      </tr>
+      if not @others.is_empty() {
+        <SumRow
+          class="others"
+          label={@others.size.with_noun("other bus", "other buses")}
+          visits={@others}
+        />
+      }
+      <SumRow class="sum" label="Total for all buses: your saving less Mabel’s" visits={visits}/>
     }
   </data_table.Table>
 }
 
-fn left_out(count: Int) -> Text {
+view SumRow(label: Str, visits: [Visit], ...tr) {
+  <tr ...>
+    <th scope="row" colspan="4">{label}</th>
+    <td><Minutes count={visits.sum(visit => visit.minutes_against_mabel)}/></td>
+    <td></td>
+  </tr>
+}
+
+fn why_left_out(count: Int) -> Text {
   if count == 0 { return "Every bus is listed." }
   buses = count.with_noun("bus is", "buses are")
   "{buses} left out, for gaining or losing under {minutes_that_matter} minutes."
 }
 
-expect left_out(1) == "1 bus is left out, for gaining or losing under 50 minutes."
+expect why_left_out(1) == "1 bus is left out, for gaining or losing under 50 minutes."
 
 view Cell(visit: Visit, field: Text, is_picked: Bool, on.pick) {
   livery = Livery.all[visit.bus]
