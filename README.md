@@ -8,7 +8,7 @@ It's a web page of HTML and SVG, written in Stet. Stet's pages are experimental,
 only been tried in Chromium.
 
     stet run --watch    # serves it on port 8080
-    stet test           # runs the tests
+    stet test           # runs the tests, and with --scripts those in test/ too
     stet prove          # proves the claims
 
 ## How to play
@@ -58,6 +58,9 @@ still there at 5:00 has one only if you held it.
   pixels or been pressed. Otherwise a tremor would lose the moment.
 - The table may come after the headline and charts. It never freezes the page or shows another play's
   rows, and it fits a window 360 pixels wide.
+- **Once the page has loaded, a whole day and its report never depend on the connection.** The table, the
+  costliest bus and "See your best" come within ten seconds on an ordinary computer, and an answer that
+  comes late changes nothing on show.
 - "Try again from here" goes into play at the row's very second, with your earlier holds and without
   your later ones. The clock waits for a press as it does after a pause. From there it's an ordinary
   day, and "Start over" goes back to 2:00.
@@ -102,7 +105,8 @@ The tests compare the page's totals with a count of heads in each second, and it
 positions. They compare the gauge and the speech bubble, frame by frame, with a town that they run
 themselves. The phone's layout is measured in Chromium at eleven sizes, with and without touch, and so is
 the map of a row that's picked. Neither has been tried on a real phone. No test listens to the sounds.
-Page tests have no real workers, so those were tried by hand in Chromium, with and without a connection.
+Page tests have no real workers, so test/connection.mjs plays the built site in Chromium, on connections
+that work, fail and stall. That the page stays responsive meanwhile was measured by hand.
 
 The proofs take the places of the stops and the crossing as given, and don't rule out the page stopping
 with an error (a panic). That a day's buses start in order, and that nobody's journey ends where it
@@ -150,8 +154,8 @@ one is a desktop however short it is, and may have to scroll if it's under 608 h
 
 site/src/game.stet has the state and the clock, logbook.stet saves the scores and their plays, and
 views/ draws everything. site/phone.css rearranges the views for a phone. rules/play.stet replays a day
-from its holds. rules/review.stet works out the table, in a worker, or a row in each frame if no worker
-can be loaded.
+from its holds. rules/review.stet works out the table, in a worker, or a row in each frame if no worker has
+answered in two seconds. Only background.stet may start a worker, and nothing may make a request.
 
 The page uses Stet's look, icons, tabs, dialog, tooltips and extra/data_table. It leaves out three parts
 that might have fitted:

@@ -1,6 +1,6 @@
 // The state of the game, and the clock that drives it.
 import router
-import worker
+import ./background
 import ./logbook
 import ./rules/day { Day }
 import ./rules/play { Play }
@@ -124,7 +124,7 @@ task check_best {
   (some(kept), some(score)) = copy @kept_best else return
 
   // If there's no worker to be had, this takes the page no longer than clocking off does.
-  is_sound = await worker.run(() => kept.earns(score)) else kept.earns(score)
+  is_sound = await background.try_run(() => kept.earns(score)) else kept.earns(score)
   if is_sound { @checked_best = (kept, score) }
 }
 

@@ -1,9 +1,9 @@
 // The screen at the end of a day.
-import worker
 import ./bus_by_bus { TryAgainButton, name_of }
 import ./figures { Figures }
 import ./replay { Replay }
 import ./star_row { StarRow }
+import ../background
 import ../game
 import ../rules/day { Day }
 import ../rules/play { Play }
@@ -19,10 +19,10 @@ view ReportOfPlay() {
 
   task go_over_day {
     play = Play(game.shift)
-    @visits = await worker.run(() => visits_of(play.replay()))
+    @visits = await background.try_run(() => visits_of(play.replay()))
     if @visits is not none { return }
 
-    // A worker can't be loaded once the connection has gone, so the page does a row in each frame.
+    // With no worker to be had, the page does a row in each frame.
     var review = Review(game.shift)
     while not review.is_finished() {
       _ = await Window.next_frame()
