@@ -137,6 +137,18 @@ pub fn open_as_best(tab: BrowserTab, shift: Shift) {
   wait(100ms)
 }
 
+// Scrolls the page until the top of this element is at about this height in the window.
+pub fn scroll_until(tab: BrowserTab, selector: Str, top: F64) {
+  tab.scroll_by(css(".bus-by-bus h3"), 0, tab.bounding_box(css(selector)).y - top)
+  wait(500ms)
+}
+
+// Pointing at any smaller element might scroll to it first.
+pub fn point_on_screen(tab: BrowserTab, x: F64, y: F64) {
+  body = tab.bounding_box(css("body"))
+  tab.point_at(css("body"), x - body.x, y - body.y)
+}
+
 // Waits for the report's table, and has it list every bus if it doesn't already.
 pub fn show_all(tab: BrowserTab) {
   wait(100ms)

@@ -1,5 +1,5 @@
 import test_tabs { BoundingBox, BrowserTab, css, wait }
-import ./helpers { clock_off, open_sized }
+import ./helpers { clock_off, open_sized, point_on_screen, scroll_until }
 import ./rules/day { Day }
 
 with test_tabs
@@ -189,18 +189,6 @@ test "picking a row of either list brings its map into view, clear of the slider
     wait(500ms)
     expect_map_in_view(tab, screen, "4:52")
   }
-}
-
-// Scrolls the page until the top of this element is at about this height in the window.
-fn scroll_until(tab: BrowserTab, selector: Str, top: F64) {
-  tab.scroll_by(css(".bus-by-bus h3"), 0, tab.bounding_box(css(selector)).y - top)
-  wait(500ms)
-}
-
-// Pointing at any smaller element might scroll to it first.
-fn point_on_screen(tab: BrowserTab, x: F64, y: F64) {
-  body = tab.bounding_box(css("body"))
-  tab.point_at(css("body"), x - body.x, y - body.y)
 }
 
 fn click_at(tab: BrowserTab, selector: Str) {

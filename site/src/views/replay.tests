@@ -1,5 +1,7 @@
-import test_tabs { css, wait }
-import ../helpers { finish_monday_with_one_hold }
+import test_tabs { BrowserTab, css, wait }
+import ../helpers {
+  finish_monday_with_one_hold, open_like_mabel, open_sized, point_on_screen, scroll_until,
+}
 
 with test_tabs
 
@@ -35,4 +37,86 @@ test "pointing at a chart picks the time that's under the pointer" {
   expect tab.bounding_box(css(".pointing-area")).x == chart.x
   tab.point_at(css(".pointing-area"), (chart.width / 3.0).ceil(), 50)
   expect tab.is_visible("With you, at 3:00")
+}
+
+fn open_missed_yellow(width: Int, height: Int, has_touch: Bool) -> BrowserTab {
+  tab = open_sized(width, height, has_touch)
+  open_like_mabel(tab, [("2:28", 0)])
+  tab
+}
+
+// The replay's position among the day's records, of which there are six to a minute.
+fn moment(tab: BrowserTab) -> Int { tab.value("Time of day").to_int() else panic("not a number") }
+
+// The moment that the charts have this far from the window's left.
+fn moment_at(tab: BrowserTab, x: F64) -> Int {
+  chart = tab.bounding_box(css("#inspected .plot"))
+  ((x - chart.x) / chart.width * 1080.0).round().to_int() else panic("not a number")
+}
+
+fn page_top(tab: BrowserTab) -> F64 { tab.bounding_box(css("html")).y }
+
+// Puts a finger on the first point of the window, slides it through the rest, and lifts it.
+// `check` runs while it's at each point.
+fn touch(tab: BrowserTab, points: [(F64, F64)], check: fn()) {
+  for i, (x, y) in points {
+    body = tab.bounding_box(css("body"))
+    if i == 0 {
+      tab.finger_down(css("body"), x - body.x, y - body.y)
+    } else {
+      tab.finger_move(css("body"), x - body.x, y - body.y)
+    }
+
+    check()
+  }
+
+  tab.finger_up()
+  wait(1s)
+}
+
+fn click_on_screen(tab: BrowserTab, x: F64, y: F64) {
+  point_on_screen(tab, x, y)
+  tab.pointer_down()
+  tab.pointer_up()
+}
+
+test "a swipe up from a chart scrolls the page and keeps the moment, and a tap picks one" {
+  set_time_limit(2m)
+  tab = open_missed_yellow(360, 640, true)
+  tab.tap("Show Yellow at 2:28")
+  scroll_until(tab, "#uninspected .plot", 400.0)
+  before = page_top(tab)
+  touch(tab, [(240.0, 500.0), (240.0, 200.0)], () => {})
+  expect page_top(tab) < before - 200.0 and tab.is_visible("With you, at 2:28")
+
+  mark = tab.bounding_box(css("#uninspected .time", text: "3:30"))
+  touch(tab, [(mark.x + mark.width / 2.0, mark.y - 60.0)], () => {})
+  expect (moment(tab) - 540).abs() <= 6
+}
+
+test "a double click on a row keeps its moment, and a later click on the chart picks another" {
+  set_time_limit(2m)
+  tab = open_missed_yellow(1280, 720, false)
+  scroll_until(tab, "html", -5000.0)
+  y = tab.bounding_box(css(".visit")).y + 20.0
+  click_on_screen(tab, 400.0, y)
+  wait(150ms)
+  click_on_screen(tab, 400.0, y)
+  expect tab.is_visible("With you, at 2:28")
+  wait(1s)
+  click_on_screen(tab, 400.0, y)
+  expect moment(tab) == moment_at(tab, 400.0)
+}
+
+test "after a row is picked with Enter, a nudge of the mouse keeps its moment" {
+  set_time_limit(2m)
+  tab = open_missed_yellow(1280, 720, false)
+  scroll_until(tab, "html", -5000.0)
+  point_on_screen(tab, 400.0, 300.0)
+  tab.press_in("Show Yellow at 2:28", "enter")
+  wait(1s)
+  point_on_screen(tab, 401.0, 300.0)
+  expect tab.is_visible("With you, at 2:28")
+  point_on_screen(tab, 421.0, 300.0)
+  expect moment(tab) == moment_at(tab, 421.0)
 }
