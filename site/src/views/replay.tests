@@ -71,10 +71,13 @@ fn touch(tab: BrowserTab, points: [(F64, F64)], check: fn()) {
   }
 
   tab.finger_up()
-  wait(1s)
 }
 
-fn click_on_screen(tab: BrowserTab, x: F64, y: F64) {
+fn click_on_screen(tab: BrowserTab, x: F64, y: F64, by_touch: Bool = false) {
+  if by_touch {
+    return touch(tab, [(x, y)], () => {})
+  }
+
   point_on_screen(tab, x, y)
   tab.pointer_down()
   tab.pointer_up()
@@ -119,4 +122,114 @@ test "after a row is picked with Enter, a nudge of the mouse keeps its moment" {
   expect tab.is_visible("With you, at 2:28")
   point_on_screen(tab, 421.0, 300.0)
   expect moment(tab) == moment_at(tab, 421.0)
+}
+
+test "wherever a touch begins and however it wanders, it changes no moment if it scrolls the page" {
+  set_time_limit(3m)
+  tab = open_missed_yellow(360, 640, true)
+  tab.type("Time of day", "172")
+  swipes: List<List<(F64, F64)>> = [
+    [(0.0, -150.0)],
+    [(0.0, 150.0)],
+    [(-60.0, 90.0)],
+    [(13.0, 0.0), (13.0, 150.0)],
+    [(0.0, 30.0), (-100.0, 40.0)],
+  ]
+  for part in [
+    "#inspected .plot", ".plot:has(.savings)", "#inspected-map", ".visit", ".scrubber input",
+  ] {
+    for swipe in swipes {
+      scroll_until(tab, "html", 0.0)
+      scroll_until(tab, part, 300.0)
+      (before, box) = (page_top(tab), tab.bounding_box(css(part)))
+      (x, y) = (box.x + box.width * 0.6, box.y + box.height / 2.0)
+      touch(tab, [(x, y)] + swipe.map(((dx, dy)) => (x + dx, y + dy)), () => {
+        expect moment(tab) == 172
+      })
+
+      expect page_top(tab) != before and moment(tab) == 172
+    }
+  }
+}
+
+test "a tap or a sideways drag picks the moment where the finger is, and doesn't scroll" {
+  set_time_limit(2m)
+  tab = open_missed_yellow(360, 640, true)
+  scroll_until(tab, "#inspected .plot", 200.0)
+  before = page_top(tab)
+  drags: List<List<(F64, F64)>> = [
+    [(150.0, 300.0)],
+    [(200.0, 300.0), (220.0, 300.0)],
+    [(300.0, 300.0), (120.0, 330.0)],
+    [(150.0, 300.0), (250.0, 300.0), (152.0, 380.0)],
+  ]
+  for points in drags {
+    touch(tab, points, () => {})
+    expect moment(tab) == moment_at(tab, points[points.size - 1].0) and page_top(tab) == before
+  }
+}
+
+test "a double click on a row does just what one click does, whatever is under its second half" {
+  set_time_limit(4m)
+  (width, height, has_touch, row_top) = each(
+    (1280, 720, false, 150.0),
+    (1280, 720, false, 600.0),
+    (360, 640, true, 300.0),
+    (360, 1100, true, 850.0),
+  )
+  tab = open_missed_yellow(width, height, has_touch)
+  if row_top > 500.0 { tab.click("Show all") }
+  row = ".visit:has([aria-label='Show Yellow at 2:28'])"
+  var outcomes = List<(Text, F64, Bool)>()
+
+  // The first click is near both the next line and "Try again from here".
+  for second_click in [none, some((0.0, 0.0)), some((12.0, 0.0)), some((-6.0, 10.0))] {
+    tab.type("Time of day", "0")
+    scroll_until(tab, "html", -5000.0)
+    scroll_until(tab, row, row_top)
+    box = tab.bounding_box(css(row))
+    x = (tab.bounding_box(css("{row} .try-again")).x - 8.0).round()
+    y = (box.y + box.height - 6.0).round()
+    click_on_screen(tab, x, y, by_touch: has_touch)
+    wait(450ms)
+    if second_click is some((dx, dy)) { click_on_screen(tab, x + dx, y + dy, by_touch: has_touch) }
+    wait(1s)
+    expect moment(tab) == 172
+    outcomes.push((tab.screen(), page_top(tab), tab.is_focused("Show Yellow at 2:28")))
+  }
+
+  expect outcomes.all(outcome => outcome == outcomes[0])
+}
+
+type Mishap = click | enter | space | wheel
+
+test "however a chart came under the mouse, it follows only 12 pixels' move or a fresh press" {
+  set_time_limit(3m)
+  mishap = each(Mishap.all)
+  tab = open_missed_yellow(1280, 720, false)
+  for is_pressed in [false, true] {
+    tab.type("Time of day", if mishap == :wheel { "172" } else { "0" })
+    scroll_until(tab, "html", -5000.0)
+
+    // The wheel is turned over the middle of its target.
+    row = tab.bounding_box(css(".visit"))
+    (x, y) = (row.x + row.width / 2.0, row.y + row.height / 2.0)
+    point_on_screen(tab, x, y)
+    match mishap {
+      :click => click_on_screen(tab, x, y)
+      :enter | :space => tab.press_in("Show Yellow at 2:28", mishap.name)
+      :wheel => tab.scroll_by(css(".visit"), 0, -500)
+    }
+
+    wait(1s)
+    for (dx, dy) in [(1.0, 0.0), (-8.0, 8.0), (11.0, 0.0)] {
+      point_on_screen(tab, x + dx, y + dy)
+      expect moment(tab) == 172
+    }
+
+    if is_pressed { click_on_screen(tab, x + 11.0, y) } else { point_on_screen(tab, x + 12.0, y) }
+    expect moment(tab) == moment_at(tab, x + (if is_pressed { 11.0 } else { 12.0 }))
+    point_on_screen(tab, x + 5.0, y)
+    expect moment(tab) == moment_at(tab, x + 5.0)
+  }
 }
