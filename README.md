@@ -54,8 +54,12 @@ still there at 5:00 has one only if you held it.
   every ten seconds. On a desktop the maps stay beside the table, and on a phone the slider stays above.
 - Picking a row also brings the "With you" map and its caption wholly into view, clear of the slider. If
   they're in view already, the page doesn't move.
-- If a click in the table leaves a chart under the mouse, the chart follows it only once it has moved 12
-  pixels or been pressed. Otherwise a tremor would lose the moment.
+- **Scrolling never changes the replay's moment.** A tap or a sideways drag on a chart or the slider picks
+  one, and a touch that scrolls the page doesn't.
+- Once a row has been picked, in any way, or the page has scrolled, a chart follows the mouse only when it
+  has moved 12 pixels or been pressed afresh. Otherwise a tremor would lose the moment.
+- A double click on a row, which is two clicks or taps within half a second and 12 pixels, does just what
+  one click does.
 - The table may come after the headline and charts. It never freezes the page or shows another play's
   rows, and it fits a window 360 pixels wide.
 - **Once the page has loaded, a whole day and its report never depend on the connection.** The table, the
@@ -153,7 +157,8 @@ one is a desktop however short it is, and may have to scroll if it's under 608 h
 ## The code
 
 site/src/game.stet has the state and the clock, logbook.stet saves the scores and their plays, and
-views/ draws everything. site/phone.css rearranges the views for a phone. rules/play.stet replays a day
+views/ draws everything. views/pointing.stet decides whether a pointer means to pick a moment.
+site/phone.css rearranges the views for a phone. rules/play.stet replays a day
 from its holds. rules/review.stet works out the table, in a worker, or a row in each frame if no worker has
 answered in two seconds. Only background.stet may start a worker, and nothing may make a request.
 

@@ -1,6 +1,7 @@
 // The table that sets each of the day's buses beside what Mabel would have done with it.
 import extra/data_table
 import ./livery { Livery }
+import ./pointing
 import ./words
 import ../game
 import ../rules/review { Visit, costliest, left_out, minutes_that_matter, short_list }
@@ -118,7 +119,10 @@ view Cell(visit: Visit, field: Text, is_picked: Bool, on.pick) {
       class="link row-link"
       aria-label="Show {name_of(visit)}"
       aria-current={is_picked}
-      on.click={on.pick()}
+      on.click={
+        pointing.see_row_picked(event)
+        on.pick()
+      }
     >
       {words.clock(visit.from)}
     </button>

@@ -3,14 +3,12 @@ import icons { Icon }
 import page
 import ./bus_by_bus { BusByBus }
 import ./charts { PathChart, SavingsChart }
+import ./pointing
 import ./timeline { percent_of_day }
 import ./town_map { TownMap }
 import ./words
 import ../rules/review { Visit }
 import ../rules/shift { Record, Shift, record_at }
-
-// A hand that's resting on a mouse moves it by fewer pixels than this.
-const tremor = 12.0
 
 pub view Replay(shift: Shift, visits: List<Visit>?) {
   live last = Int(shift.records.size) - 1
@@ -18,7 +16,6 @@ pub view Replay(shift: Shift, visits: List<Visit>?) {
   // This is a position among the day's records.
   var cursor = Int(shift.records.size) - 1
   var is_playing = false
-  var table_click: (F64, F64)? = none
   live record = shift.records[@cursor]
   live time = @record.inspected.time
 
@@ -50,16 +47,6 @@ pub view Replay(shift: Shift, visits: List<Visit>?) {
     }
   }
 
-  // A click in the table can move the page, and leave a chart under a resting mouse.
-  fn follow_unless_resting(event: PointerEvent) {
-    if @table_click is some((x, y)) and (event.client_x - x).hypot(event.client_y - y) < tremor {
-      return
-    }
-
-    @table_click = none
-    follow_pointer(event)
-  }
-
   <section class="replay">
     <p class="key muted">
       "Each line is a bus, climbing once round the loop. Lines that run together are a bunch. The bars along the bottom are your holds."
@@ -72,23 +59,17 @@ pub view Replay(shift: Shift, visits: List<Visit>?) {
           <Icon name={icons.play}/>"Replay"
         }
       </button>
-      <input
-        type="range"
-        aria-label="Time of day"
-        aria-valuetext={words.clock(@time)}
-        min="0"
-        max={@last}
-        value={@cursor}
-        on.input={pick(value)}
-      />
+      <Slider cursor={@cursor} last={@last} time={@time} on.pick={pick(value)}/>
       <strong>{words.clock(@time)}</strong>
     </div>
     <div class="charts">
       <Charts shift={shift}/>
       <div
         class="pointing-area"
-        on.pointerdown={follow_pointer(event)}
-        on.pointermove={follow_unless_resting(event)}
+        // A finger sends this for a tap, and never for a scroll.
+        on.mousedown={if event.button == 0 { follow_pointer(event) }}
+        on.pointerdown={pointing.see_press(event)}
+        on.pointermove={if pointing.see_move(event) { follow_pointer(event) }}
       >
         <div class="cursor" style.left="{percent_of_day(@time)}%"></div>
       </div>
@@ -104,7 +85,7 @@ pub view Replay(shift: Shift, visits: List<Visit>?) {
       </figure>
       <Readout record={@record}/>
     </div>
-    <div class="rows" on.pointerup={@table_click = (event.client_x, event.client_y)}>
+    <div class="rows">
       <BusByBus visits={visits} cursor={@cursor} on.pick={pick_row(value)}/>
     </div>
   </section>
@@ -115,6 +96,28 @@ fn is_map_in_view() -> Bool {
   map = page.rect("#inspected-map") else panic("the replay has no map")
   slider = page.rect(".scrubber") else panic("the replay has no slider")
   map.y >= 0.0 and map.y + map.height <= F64(Window.size().1) and not map.overlaps(slider)
+}
+
+// A browser moves a slider as soon as a finger lands on it, even one that goes on to scroll the
+// page.
+view Slider(cursor: Int, last: Int, time: Int, on.pick: Int) {
+  var touched: Int? = none
+
+  <input
+    type="range"
+    aria-label="Time of day"
+    aria-valuetext={words.clock(time)}
+    min="0"
+    max={last}
+    value={cursor}
+    on.input={
+      @touched = none
+      if pointing.may_scroll { @touched = value } else { on.pick(value) }
+    }
+    on.pointerdown={pointing.see_press(event)}
+    on.pointerup={if @touched.take() is some(position) { on.pick(position) }}
+    on.pointercancel={@touched = none}
+  />
 }
 
 view Charts(shift: Shift) {

@@ -169,6 +169,21 @@ test "a tap or a sideways drag picks the moment where the finger is, and doesn't
   }
 }
 
+test "a finger can still tap the slider, or drag it a long way or a short one" {
+  set_time_limit(2m)
+  tab = open_missed_yellow(360, 640, true)
+  slider = tab.bounding_box("Time of day")
+  (middle, y) = (slider.x + slider.width / 2.0, slider.y + slider.height / 2.0)
+  for from in [middle, middle - 60.0, middle + 8.0] {
+    tab.type("Time of day", "0")
+    touch(tab, [(from, y), (middle, y)], () => {})
+    wait(1s)
+
+    // A pixel is about a minute, and the browser doesn't report a move of a few.
+    expect (moment(tab) - 540).abs() <= (if from > middle { 60 } else { 6 })
+  }
+}
+
 test "a double click on a row does just what one click does, whatever is under its second half" {
   set_time_limit(4m)
   (width, height, has_touch, row_top) = each(
