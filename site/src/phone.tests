@@ -252,3 +252,21 @@ test "a chart that slides under the mouse leaves the moment alone until the mous
 
   expect moments.size == 3
 }
+
+fn expect_replay_in_view(tab: BrowserTab, screen: BoundingBox) {
+  map = tab.bounding_box(css("#inspected-map"))
+  expect is_inside(map, screen) and not map.overlaps(tab.bounding_box(css(".scrubber")))
+  expect is_inside(tab.bounding_box("Stop"), screen)
+}
+
+test "on a phone, Replay brings the map into view, and at the top of a desktop it moves nothing" {
+  set_time_limit(3m)
+  (size, moves) =
+    each(((360, 640), true), ((390, 844), true), ((640, 360), true), ((1280, 720), false))
+  tab = open_sized(size.0, size.1, moves)
+  helpers.open_like_mabel(tab, [("2:28", 0)])
+  tab.click("Replay")
+  wait(500ms)
+  expect_replay_in_view(tab, resize(tab, size))
+  expect (tab.bounding_box(css("html")).y < 0.0) == moves
+}
