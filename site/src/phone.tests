@@ -166,10 +166,13 @@ test "the table fits the smallest phone with the widest figures that a day can h
   }
 }
 
-fn expect_map_in_view(tab: BrowserTab, screen: BoundingBox, time: Str) {
+fn is_map_in_view(tab: BrowserTab, screen: BoundingBox) -> Bool {
   map = tab.bounding_box(css("#inspected-map"))
-  expect is_inside(map, screen) and not map.overlaps(tab.bounding_box(css(".scrubber")))
-  expect tab.is_visible("With you, at {time}")
+  is_inside(map, screen) and not map.overlaps(tab.bounding_box(css(".scrubber")))
+}
+
+fn expect_map_in_view(tab: BrowserTab, screen: BoundingBox, time: Str) {
+  expect is_map_in_view(tab, screen) and tab.is_visible("With you, at {time}")
 }
 
 test "picking a row of either list brings its map into view, clear of the slider" {
@@ -254,9 +257,7 @@ test "a chart that slides under the mouse leaves the moment alone until the mous
 }
 
 fn expect_replay_in_view(tab: BrowserTab, screen: BoundingBox) {
-  map = tab.bounding_box(css("#inspected-map"))
-  expect is_inside(map, screen) and not map.overlaps(tab.bounding_box(css(".scrubber")))
-  expect is_inside(tab.bounding_box("Stop"), screen)
+  expect is_map_in_view(tab, screen) and is_inside(tab.bounding_box("Stop"), screen)
 }
 
 test "on a phone, Replay brings the map into view, and at the top of a desktop it moves nothing" {
@@ -269,4 +270,33 @@ test "on a phone, Replay brings the map into view, and at the top of a desktop i
   wait(500ms)
   expect_replay_in_view(tab, resize(tab, size))
   expect (tab.bounding_box(css("html")).y < 0.0) == moves
+}
+
+test "from anywhere on any screen, Replay moves the page just if the map is out of view, and only once" {
+  set_time_limit(4m)
+  tab = open_sized(360, 640, each(false, true))
+  helpers.open_like_mabel(tab, [("2:28", 0)])
+
+  // The button keeps the focus, so a key can press it even when it's off the screen.
+  tab.focus("Replay")
+  for size in phones + tablets + [(1280, 720)] {
+    screen = resize(tab, size)
+    for (part, top) in [("html", 0.0), ("#inspected-map", 80.0), ("html", -5000.0)] {
+      scroll_until(tab, part, top)
+      (before, was_in_view) = (tab.bounding_box(css("html")), is_map_in_view(tab, screen))
+      tab.press("enter")
+      wait(100ms)
+      if was_in_view {
+        expect tab.bounding_box(css("html")) == before and tab.is_visible("Stop")
+      } else {
+        expect_replay_in_view(tab, screen)
+      }
+
+      // The player can scroll away while it plays, and stopping doesn't bring them back.
+      scroll_until(tab, "html", 0.0)
+      tab.press("enter")
+      wait(100ms)
+      expect tab.bounding_box(css("html")).y == 0.0 and tab.is_visible("Replay")
+    }
+  }
 }
