@@ -53,7 +53,8 @@ still there at 5:00 has one only if you held it.
 - Picking a row moves the replay to the last moment that it has at or before the row's time. It has one
   every ten seconds. On a desktop the maps stay beside the table, and on a phone the slider stays above.
 - Picking a row also brings the "With you" map and its caption wholly into view, clear of the slider. If
-  they're in view already, the page doesn't move.
+  they're in view already, the page doesn't move. Starting the replay does the same, and leaves Stop on the
+  screen. Stopping it never moves the page, and you can scroll away while it plays.
 - **Scrolling never changes the replay's moment.** A tap or a sideways drag on a chart or the slider picks
   one, and a touch that scrolls the page doesn't.
 - Once a row has been picked, in any way, or the page has scrolled, a chart follows the mouse only when it
@@ -108,7 +109,7 @@ only a test checks that she really saves that much.
 The tests compare the page's totals with a count of heads in each second, and its charts with the buses'
 positions. They compare the gauge and the speech bubble, frame by frame, with a town that they run
 themselves. The phone's layout is measured in Chromium at eleven sizes, with and without touch, and so is
-the map of a row that's picked. Neither has been tried on a real phone. No test listens to the sounds.
+the map after a row is picked or the replay is started. Neither has been tried on a real phone. No test listens to the sounds.
 Page tests have no real workers, so test/connection.mjs plays the built site in Chromium, on connections
 that work, fail and stall. That the page stays responsive meanwhile was measured by hand.
 

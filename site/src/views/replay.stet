@@ -31,6 +31,16 @@ pub view Replay(shift: Shift, visits: List<Visit>?) {
     @is_playing = false
   }
 
+  fn start_or_stop() {
+    @is_playing = not @is_playing
+    if @is_playing and not is_map_in_view() {
+      Window.scroll_into_view("inspected-map")
+
+      // Only a phone keeps the slider's row on the screen by itself.
+      Window.scroll_into_view("scrubber")
+    }
+  }
+
   fn pick(position: Int) {
     @is_playing = false
     @cursor = position
@@ -51,8 +61,8 @@ pub view Replay(shift: Shift, visits: List<Visit>?) {
     <p class="key muted">
       "Each line is a bus, climbing once round the loop. Lines that run together are a bunch. The bars along the bottom are your holds."
     </p>
-    <div class="scrubber">
-      <button on.click={@is_playing = not @is_playing}>
+    <div id="scrubber" class="scrubber">
+      <button on.click={start_or_stop()}>
         if @is_playing {
           <Icon name={icons.pause}/>"Stop"
         } else {
