@@ -90,6 +90,26 @@ function tabOf(send) {
       [...document.querySelectorAll("button")].find(it => (it.ariaLabel ?? it.innerText) === label).click()
     }, label),
 
+    // Takes a picture, and returns a function that gives the red, green and blue at a point of it.
+    async picture() {
+      const { data } = await send("Page.captureScreenshot")
+      const [width, pixels] = await tab.run(async png => {
+        const image = await createImageBitmap(new Blob([Uint8Array.from(atob(png), it => it.charCodeAt(0))]))
+        const pen = new OffscreenCanvas(image.width, image.height).getContext("2d")
+        pen.drawImage(image, 0, 0)
+        const bytes = pen.getImageData(0, 0, image.width, image.height).data
+        return [image.width, btoa(Array.from(bytes, it => String.fromCharCode(it)).join(""))]
+      }, data)
+
+      const bytes = Buffer.from(pixels, "base64")
+      return (x, y) => {
+        const at = 4 * (Math.floor(y) * width + Math.floor(x))
+        return [...bytes.subarray(at, at + 3)]
+      }
+    },
+
+    box: selector => tab.run(selector => document.querySelector(selector).getBoundingClientRect().toJSON(), selector),
+
     resize: (width, height) =>
       send("Emulation.setDeviceMetricsOverride", { width, height, deviceScaleFactor: 1, mobile: false }),
   }
