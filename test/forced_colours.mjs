@@ -35,6 +35,37 @@ async function expectGaugeAndTimeline(tab) {
   assert([-1, 0, 1].some(step => isInk(along(0.9), track.y + step)), "the rest of the day isn't drawn")
 }
 
+// Whatever the ordinary look shows as a bare patch of colour has to show in a high-contrast theme too.
+async function expectEveryPatch(tab) {
+  await setTheme(tab, "none", "light")
+  const names = await tab.run(() => {
+    const isPatch = it => it.innerText === "" && it.offsetWidth > 0 && it.childElementCount === 0
+      && getComputedStyle(it).backgroundColor !== "rgba(0, 0, 0, 0)"
+    const patches = [...document.querySelectorAll("main [class]")].filter(isPatch)
+    return [...new Set(patches.map(it => `.${it.classList[0]}`))]
+  })
+
+  assert(names.length > 0)
+  const lost = []
+  for (const scheme of ["light", "dark"]) {
+    await setTheme(tab, "active", scheme)
+    for (const name of names) {
+      await tab.run(name => document.querySelector(name).scrollIntoView({ block: "center" }), name)
+      const box = await tab.box(name), colourAt = await tab.picture()
+      const column = Array.from({ length: box.height }, (_, down) => colourAt(box.x + box.width * 0.6, box.y + down))
+      if (!column.some(it => standsOut(it, colourAt(2, 2)))) lost.push(`${name} in ${scheme}`)
+    }
+  }
+
+  assert.deepEqual(lost, [])
+}
+
+await withPage(async tab => {
+  for (const label of ["Start the day", "Pause", "Clock off early"]) await tab.click(label)
+  await tab.waitFor("Your costliest bus", 60)
+  await expectEveryPatch(tab)
+})
+
 await withPage(async tab => {
   for (const label of ["Brisk", "Start the day"]) await tab.click(label)
 
@@ -45,6 +76,7 @@ await withPage(async tab => {
     document.head.appendChild(document.createElement("style")).textContent = "dialog, ::backdrop { opacity: 0 !important }"
   })
 
+  await expectEveryPatch(tab)
   for (const scheme of ["light", "dark"]) {
     for (const [width, height] of [[1280, 720], [360, 640]]) {
       console.log(`${scheme}, at ${width} by ${height}`)
