@@ -24,6 +24,8 @@ only been tried in Chromium.
   you saved. Point at a chart, move the slider or press Replay to see both towns at any moment.
 - You get a star for each third of what Mabel saved. She's the last inspector, and let each bus go
   just after the gauge turned green. She can be beaten on every day.
+- In a high-contrast theme, light or dark, the needle, the edges of the gauge's zones and the timeline's
+  bar are drawn in the theme's own colours.
 
 The browser remembers your best score for each day, the play behind it, and whether you've muted the
 sound. It doesn't keep a day that's half played, so it asks before you reload or leave during one.
@@ -111,7 +113,8 @@ positions. They compare the gauge and the speech bubble, frame by frame, with a 
 themselves. The phone's layout is measured in Chromium at eleven sizes, with and without touch, and so is
 the map after a row is picked or the replay is started. Neither has been tried on a real phone. No test listens to the sounds.
 Page tests have no real workers, so test/connection.mjs plays the built site in Chromium, on connections
-that work, fail and stall. That the page stays responsive meanwhile was measured by hand.
+that work, fail and stall. That the page stays responsive meanwhile was measured by hand. In the same way,
+test/forced_colours.mjs looks at pictures of it in high-contrast themes.
 
 The proofs take the places of the stops and the crossing as given, and don't rule out the page stopping
 with an error (a panic). That a day's buses start in order, and that nobody's journey ends where it

@@ -19,6 +19,10 @@ p { margin: 0.5rem 0; line-height: 1.6 }
 .others > * { border-bottom: 1px solid var(--border) }
 .sum > * { border: 0; font-weight: 700 }
 
+@media (forced-colors: active) {
+  .swatch { forced-color-adjust: none; border: 1px solid CanvasText }
+}
+
 /* On a phone, the replay's slider stays at the top of the screen. */
 button { scroll-margin-top: 4.5rem }
 

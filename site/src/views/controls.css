@@ -32,3 +32,9 @@ button.hold[aria-pressed="true"] { background: var(--signal); box-shadow: 0 1px 
 
 /* The needle points down at the zones from above, so that it never crosses their words. */
 .needle { position: absolute; bottom: 100%; width: 22px; height: 15px; translate: -50%; background: currentColor; clip-path: polygon(0 0, 100% 0, 100% 35%, 50% 100%, 0 35%) }
+
+/* A high-contrast theme paints over any background that isn't one of its own colors. */
+@media (forced-colors: active) {
+  .zones span { outline: 2px solid CanvasText; outline-offset: -1px }
+  .needle { forced-color-adjust: none; background: CanvasText }
+}

@@ -19,3 +19,8 @@ p { margin: 0; white-space: nowrap }
   .clock { font-size: 1.3rem }
   .track { grid-area: 2 / 1 / 3 / 3 }
 }
+
+@media (forced-colors: active) {
+  .track { outline: 1px solid CanvasText }
+  .elapsed { forced-color-adjust: none; background: CanvasText }
+}
