@@ -158,6 +158,15 @@ one is a desktop however short it is, and may have to scroll if it's under 608 h
 - Before play, "Start the day" is wholly on the first screen. The rest of that screen may scroll, as may
   the report.
 
+## Limits
+
+- On a phone, you let go before you can pause.
+- "Start over" doesn't ask first.
+- One unreadable saved score loses the other days' too.
+- A laptop's short window may need scrolling to reach "Start the day".
+- A very long queue may cover a sign.
+- A hold needs something kept pressed.
+
 ## The code
 
 site/src/game.stet has the state and the clock, logbook.stet saves the scores and their plays, and

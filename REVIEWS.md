@@ -1,5 +1,8 @@
 # Reviews
 
+The owner has settled all ten questions below. Numbers 1, 6, 7 and 9 were mended, and README.md gives the
+rest as limits.
+
 ## 2027-01-08, at 91c1994
 
 **No bug found.** The built page was tried in Chromium with mouse, key and touch events, and not on a
