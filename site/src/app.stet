@@ -4,7 +4,6 @@ import widgets/tooltips
 import ./game
 import ./sound { SoundButton }
 import ./views/pause { PauseDialog }
-import ./views/pointing
 import ./views/report { Report }
 import ./views/street { Street }
 import ./views/week { WeekTabs }
@@ -14,9 +13,6 @@ view Page() {
     class.at-work={game.phase is :playing | :paused}
     on.keydown={key_down(event)}
     on.keyup={key_up(event)}
-    on.pointermove={_ = pointing.see_move(event)}
-    on.pointerup={pointing.see_release(event)}
-    on.pointercancel={pointing.see_release(event)}
   >
     <header>
       <h1><img src="/icon.svg" alt=""/>"Three Buses at Once"</h1>

@@ -15,16 +15,17 @@ fn Point.new(x: F64, y: F64) -> Point { Point { x: x.floor(), y: y.floor() } }
 
 fn Point.distance(self, other: Point) -> F64 { (@x - other.x).hypot(@y - other.y) }
 
-// `scrolled` is how far down the page was when the mouse was last seen.
-data Mouse { at: Point, scrolled: F64 }
+// A page isn't told where the mouse is, so a resting place may not be known until the next move.
+type Mouse = in_use | resting | resting_at(Point)
 
 // A finger or a pen that's down on a chart or the slider.
 data Finger { id: Int, start: Point, is_dragging: Bool = false }
 
-var mouse: Mouse? = none
-var is_mouse_resting = false
-var resting_place: Point? = none
+var mouse = Mouse.in_use
 var finger: Finger? = none
+
+// How far down the page was when the mouse was last heard from.
+var scrolled = 0.0
 
 // Where a row was clicked, for as long as that could be half of a double click.
 var row_click: Point? = none
@@ -35,20 +36,19 @@ pub live may_scroll = @finger is some(down) and not down.is_dragging
 
 // Takes a press on a chart or the slider.
 pub fn see_press(event: PointerEvent) {
-  at = Point(event.client_x, event.client_y)
-  @finger = if event.touch or event.pen { Finger { id: event.id, start: at } } else { none }
+  start = Point(event.client_x, event.client_y)
+  @finger = if event.touch or event.pen { Finger { id: event.id, start } } else { none }
   if event.touch { return }
-  @mouse = Mouse { at, scrolled: window.scroll_y }
-  if @is_second_click { rest_mouse() } else { @is_mouse_resting = false }
+  @scrolled = window.scroll_y
+  @mouse = if @is_second_click { :resting } else { :in_use }
 }
 
 pub fn see_release(event: PointerEvent) {
   if @finger?.id == event.id { @finger = none }
 }
 
-// Takes a move anywhere on the page, since a chart can slide under a mouse that's resting
-// elsewhere. It returns whether a chart should follow that pointer, and may be given the same move
-// twice.
+// Takes a move anywhere in the replay, and returns whether a chart should follow that pointer. It
+// may be given the same move twice.
 pub fn see_move(event: PointerEvent) -> Bool {
   at = Point(event.client_x, event.client_y)
   if edit @finger is some(down) and down.id == event.id {
@@ -58,25 +58,22 @@ pub fn see_move(event: PointerEvent) -> Bool {
   }
 
   if event.touch { return false }
-  if @mouse is some(last) and last.scrolled != window.scroll_y { rest_mouse() }
-  @mouse = Mouse { at, scrolled: window.scroll_y }
+  if @mouse is :resting or @scrolled != window.scroll_y {
+    @mouse = :resting_at(Point(event.client_x - event.dx, event.client_y - event.dy))
+    @scrolled = window.scroll_y
+  }
 
-  // A mouse that has never been seen was resting about where it first appears.
-  from = @resting_place else at
-  @resting_place = from
-  if at.distance(from) >= tremor and not is_near_row_click(at) { @is_mouse_resting = false }
-  not @is_mouse_resting
+  if @mouse is :resting_at(place) and at.distance(place) >= tremor and not is_near_row_click(at) {
+    @mouse = :in_use
+  }
+
+  @mouse is :in_use
 }
 
 // Takes the click that picked a row, which may have come from a key.
 pub fn see_row_picked(click: PointerEvent) {
-  rest_mouse()
+  @mouse = :resting
   if click.click_count > 0 { expect_second_click(Point(click.client_x, click.client_y)) }
-}
-
-fn rest_mouse() {
-  @is_mouse_resting = true
-  @resting_place = @mouse?.at
 }
 
 action expect_second_click(first: Point) {

@@ -57,7 +57,12 @@ pub view Replay(shift: Shift, visits: List<Visit>?) {
     }
   }
 
-  <section class="replay">
+  <section
+    class="replay"
+    on.pointermove={_ = pointing.see_move(event)}
+    on.pointerup={pointing.see_release(event)}
+    on.pointercancel={pointing.see_release(event)}
+  >
     <p class="key muted">
       "Each line is a bus, climbing once round the loop. Lines that run together are a bunch. The bars along the bottom are your holds."
     </p>
