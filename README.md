@@ -111,10 +111,12 @@ only a test checks that she really saves that much.
 The tests compare the page's totals with a count of heads in each second, and its charts with the buses'
 positions. They compare the gauge and the speech bubble, frame by frame, with a town that they run
 themselves. The phone's layout is measured in Chromium at eleven sizes, with and without touch, and so is
-the map after a row is picked or the replay is started. Neither has been tried on a real phone. No test listens to the sounds.
-Page tests have no real workers, so test/connection.mjs plays the built site in Chromium, on connections
-that work, fail and stall. That the page stays responsive meanwhile was measured by hand. In the same way,
-test/forced_colours.mjs looks at pictures of it in high-contrast themes.
+the map after a row is picked or the replay is started. Neither has been tried on a real phone, and nor
+have the taps and swipes. No test listens to the sounds.
+
+Page tests have no real workers or forced colours, so two scripts play the built site in Chromium.
+test/connection.mjs uses connections that work, fail and stall, and test/forced_colours.mjs looks at
+pictures in high-contrast themes. That the page stays responsive without a worker was measured by hand.
 
 The proofs take the places of the stops and the crossing as given, and don't rule out the page stopping
 with an error (a panic). That a day's buses start in order, and that nobody's journey ends where it
@@ -171,9 +173,9 @@ one is a desktop however short it is, and may have to scroll if it's under 608 h
 
 site/src/game.stet has the state and the clock, logbook.stet saves the scores and their plays, and
 views/ draws everything. views/pointing.stet decides whether a pointer means to pick a moment.
-site/phone.css rearranges the views for a phone. rules/play.stet replays a day
-from its holds. rules/review.stet works out the table, in a worker, or a row in each frame if no worker has
-answered in two seconds. Only background.stet may start a worker, and nothing may make a request.
+site/phone.css rearranges the views for a phone. rules/play.stet replays a day from its holds.
+rules/review.stet works out the table, in a worker, or a row in each frame if no worker has answered in
+two seconds. Only background.stet may start a worker, and nothing may make a request.
 
 The page uses Stet's look, icons, tabs, dialog, tooltips and extra/data_table. It leaves out three parts
 that might have fitted:
