@@ -248,3 +248,28 @@ test "however a chart came under the mouse, it follows only 12 pixels' move or a
     expect moment(tab) == moment_at(tab, x + 5.0)
   }
 }
+
+test "a chart leaves a running replay alone, and the replay goes on from a moment picked later" {
+  set_time_limit(2m)
+  tab = open_missed_yellow(1280, 720, false)
+  chart = tab.bounding_box(css("#inspected .plot"))
+  y = chart.y + chart.height / 2.0
+  (at_3_30, at_4_30) = (chart.x + chart.width / 2.0, chart.x + chart.width * 5.0 / 6.0)
+
+  // The replay takes a step every 30 ms.
+  tab.click("Replay")
+  wait(310ms)
+  point_on_screen(tab, at_3_30, y)
+  expect moment(tab) == 10
+  click_on_screen(tab, at_4_30, y)
+  expect moment(tab) == 10
+  wait(300ms)
+  expect moment(tab) == 20
+
+  tab.click("Stop")
+  point_on_screen(tab, at_3_30, y)
+  expect moment(tab) == 540 and tab.is_visible("With you, at 3:30")
+  tab.click("Replay")
+  wait(310ms)
+  expect moment(tab) == 550 and tab.is_visible("Stop")
+}
