@@ -115,17 +115,14 @@ view Cell(visit: Visit, field: Text, is_picked: Bool, on.pick) {
 
   match field {
     // A row-link takes a click from anywhere in its row.
-    "from" => <button
+    "from" => <pointing.RowButton
       class="link row-link"
       aria-label="Show {name_of(visit)}"
       aria-current={is_picked}
-      on.click={
-        pointing.see_row_picked(event)
-        on.pick()
-      }
+      on.pick={on.pick()}
     >
       {words.clock(visit.from)}
-    </button>
+    </pointing.RowButton>
     "bus" => <span><i class="swatch" style.background-color={livery.color}></i>{livery.label}</span>
     "seconds_held" => <span>{visit.seconds_held.with_commas()}</span>
     "mabel_seconds" => <span>{visit.mabel_seconds.with_commas()}</span>

@@ -14,11 +14,8 @@
 .key { align-self: center; margin: 0 }
 .scrubber { display: flex; align-items: center; gap: 0.75rem; font-variant-numeric: tabular-nums }
 .scrubber button { flex: 0 0 6.25rem }
-.scrubber input { flex: 1; min-width: 0 }
 
 .charts, .towns { position: relative; display: grid; grid-template-rows: var(--town-height) var(--town-height) 11rem; gap: 0.75rem }
-.pointing-area { position: absolute; inset: 2.8rem var(--chart-right) 1.6rem var(--chart-left); cursor: crosshair; touch-action: pan-y }
-.cursor { position: absolute; inset-block: 0; border-left: 1px dashed var(--muted-foreground) }
 
 figure { margin: 0; container-type: inline-size; scroll-margin-block: 0.5rem }
 figcaption { margin-block: 0.2rem 0.5rem }

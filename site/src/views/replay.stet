@@ -4,7 +4,6 @@ import page
 import ./bus_by_bus { BusByBus }
 import ./charts { PathChart, SavingsChart }
 import ./pointing
-import ./timeline { percent_of_day }
 import ./town_map { TownMap }
 import ./words
 import ../rules/review { Visit }
@@ -51,18 +50,13 @@ pub view Replay(shift: Shift, visits: List<Visit>?) {
     if not is_map_in_view() { Window.scroll_into_view("inspected-map") }
   }
 
-  fn follow_pointer(event: PointerEvent) {
+  fn follow_pointer(share: F64) {
     if not @is_playing {
-      @cursor = (event.x / event.width * F64(@last)).round().to_int_clamped(0, @last)
+      @cursor = (share * F64(@last)).round().to_int_clamped(0, @last)
     }
   }
 
-  <section
-    class="replay"
-    on.pointermove={_ = pointing.see_move(event)}
-    on.pointerup={pointing.see_release(event)}
-    on.pointercancel={pointing.see_release(event)}
-  >
+  <pointing.Watch class="replay">
     <p class="key muted">
       "Each line is a bus, climbing once round the loop. Lines that run together are a bunch. The bars along the bottom are your holds."
     </p>
@@ -74,20 +68,12 @@ pub view Replay(shift: Shift, visits: List<Visit>?) {
           <Icon name={icons.play}/>"Replay"
         }
       </button>
-      <Slider cursor={@cursor} last={@last} time={@time} on.pick={pick(value)}/>
+      <pointing.Slider position={@cursor} last={@last} time={@time} on.pick={pick(value)}/>
       <strong>{words.clock(@time)}</strong>
     </div>
     <div class="charts">
       <Charts shift={shift}/>
-      <div
-        class="pointing-area"
-        // A finger sends this for a tap, and never for a scroll.
-        on.mousedown={if event.button == 0 { follow_pointer(event) }}
-        on.pointerdown={pointing.see_press(event)}
-        on.pointermove={if pointing.see_move(event) { follow_pointer(event) }}
-      >
-        <div class="cursor" style.left="{percent_of_day(@time)}%"></div>
-      </div>
+      <pointing.ChartCursor time={@time} on.point={follow_pointer(value)}/>
     </div>
     <div class="towns">
       <figure id="inspected-map">
@@ -103,7 +89,7 @@ pub view Replay(shift: Shift, visits: List<Visit>?) {
     <div class="rows">
       <BusByBus visits={visits} cursor={@cursor} on.pick={pick_row(value)}/>
     </div>
-  </section>
+  </pointing.Watch>
 }
 
 // Scrolling leaves a margin round the map, and so would nudge one that's only just in view.
@@ -111,28 +97,6 @@ fn is_map_in_view() -> Bool {
   map = page.rect("#inspected-map") else panic("the replay has no map")
   slider = page.rect(".scrubber") else panic("the replay has no slider")
   map.y >= 0.0 and map.y + map.height <= F64(Window.size().1) and not map.overlaps(slider)
-}
-
-// A browser moves a slider as soon as a finger lands on it, even one that goes on to scroll the
-// page.
-view Slider(cursor: Int, last: Int, time: Int, on.pick: Int) {
-  var touched: Int? = none
-
-  <input
-    type="range"
-    aria-label="Time of day"
-    aria-valuetext={words.clock(time)}
-    min="0"
-    max={last}
-    value={cursor}
-    on.input={
-      @touched = none
-      if pointing.may_scroll { @touched = value } else { on.pick(value) }
-    }
-    on.pointerdown={pointing.see_press(event)}
-    on.pointerup={if @touched.take() is some(position) { on.pick(position) }}
-    on.pointercancel={@touched = none}
-  />
 }
 
 view Charts(shift: Shift) {
