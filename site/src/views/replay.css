@@ -12,8 +12,6 @@
 }
 
 .key { align-self: center; margin: 0 }
-.scrubber { display: flex; align-items: center; gap: 0.75rem; font-variant-numeric: tabular-nums }
-.scrubber button { flex: 0 0 6.25rem }
 
 .charts, .towns { position: relative; display: grid; grid-template-rows: var(--town-height) var(--town-height) 11rem; gap: 0.75rem }
 
@@ -29,7 +27,6 @@ figcaption { margin-block: 0.2rem 0.5rem }
 
 @media (width < 52rem) {
   .replay { display: flex; flex-direction: column }
-  .scrubber { position: sticky; top: 0; z-index: 2; padding-block: 0.5rem; background: var(--paper) }
   figure { scroll-margin-top: 4.5rem }
   .charts { grid-template-rows: 16rem 16rem 11rem }
   .towns { grid-template: none / repeat(auto-fit, minmax(15rem, 1fr)) }
