@@ -1,11 +1,10 @@
 import json
 import test_tabs { BrowserTab, css, open_blank_tab, open_tab, wait }
 import ./game { Phase }
+import ./play_helpers { like_mabel }
 import ./rules/day { Day }
 import ./rules/shift { Shift }
-import ./rules/spacing { Spacing }
 import ./rules/town { Town }
-import ./views/words
 
 // Sound would need a real browser, and a low frame rate makes a long wait quick.
 pub fn open_quietly() -> BrowserTab {
@@ -106,24 +105,7 @@ pub fn play_one_hold(tab: BrowserTab) {
 // Plays Monday as Mabel would, except that a bus whose row has one of these times is held for that
 // many seconds. It's stored as the day's best, and opened with "See your best".
 pub fn open_like_mabel(tab: BrowserTab, except: [(Str, Int)]) {
-  var shift = Shift(:monday)
-  while not shift.is_over() {
-    (next, time) = (Spacing(shift.inspected), words.clock(shift.now()))
-    chosen = except.first_where(it => it.0 == time)
-    var held = 0
-    while not shift.is_over() and shift.inspected.buses[next.bus].position % 800 == 0 {
-      shift.tick(match chosen {
-        some((_, seconds)) => held < seconds
-        none => Spacing(shift.inspected).progress() < 51
-      })
-
-      held += Int(shift.inspected.is_holding)
-    }
-
-    if next.distance > 0 { shift.tick(false) }
-  }
-
-  open_as_best(tab, shift)
+  open_as_best(tab, like_mabel(except))
 }
 
 pub fn open_as_best(tab: BrowserTab, shift: Shift) {
@@ -171,7 +153,7 @@ pub fn hold_until_and_clock_off(tab: BrowserTab, second: Int) {
   clock_off(tab)
 }
 
-// Waits for the report's table, and writes each row as the ticket's cases do.
+// Waits for the report's table, and writes each row as "2:28, Yellow, 0, 175, −629".
 pub fn rows_shown(tab: BrowserTab, which: Str = ".visit") -> List<Text> {
   wait(100ms)
   tab.texts(css("{which} td:nth-child(-n + 5)")).chunks(5).map(cells => cells.join(", "))
@@ -199,30 +181,6 @@ pub fn follow_gauge(tab: BrowserTab, seconds: Int) {
   }
 
   if is_down { tab.key_up("space") }
-}
-
-pub data HeadCount { queued: Int = 0, held: Int = 0 }
-
-pub fn HeadCount.minutes(self) -> Int { (@queued + 30) / 60 + (@held + 30) / 60 }
-
-// Counts who is waiting in each second of a Monday, without the totals that the page uses. The
-// inspector signals from the start, and the first bus is ready to leave after 35 seconds.
-pub fn count_heads(signal_seconds: Int, until: Int = 10800) -> HeadCount {
-  var monday = Town(Day.monday.scenario()), count = HeadCount {}
-  for second in 0..until {
-    come = monday.platforms.sum(platform => platform.arrived)
-    at_post = [0, 1, 2].filter(index => monday.buses[index].position % 800 == 0)
-    monday.tick(second < signal_seconds)
-    count.queued += come - monday.platforms.sum(platform => platform.boarded)
-    if second < 35 or second >= signal_seconds { continue }
-    for index in at_post {
-      count.held += monday.buses[index].riders.count(
-        rider => rider.passenger.destination != :clock_tower
-      )
-    }
-  }
-
-  count
 }
 
 // Opens Monday, and goes on as far as this phase.

@@ -3,8 +3,7 @@ import ./helpers {
   all_rows, clock_off, finish_monday_with_one_hold, follow_gauge, hold_until_and_clock_off,
   open_quietly, play_one_hold, total_shown, try_again_from_row,
 }
-import ./rules/shift { Shift }
-import ./rules/spacing { Spacing }
+import ./play_helpers { letting_go_at, mabel_mark }
 
 with test_tabs
 
@@ -192,8 +191,7 @@ test "a tie keeps the earlier play, or the lack of one" {
 
 test "a day played just as Mabel plays it has every row, and no costliest bus" {
   set_time_limit(2m)
-  var shift = Shift(:monday)
-  while not shift.is_over() { shift.tick(Spacing(shift.inspected).progress() < 51) }
+  shift = letting_go_at(mabel_mark, :monday)
   tab = open_with(json.encode(Best {
     day: :monday,
     minutes_saved: 5092,

@@ -1,19 +1,12 @@
 import ./day { Day }
-
-fn played(day: Day, signals: fn(Shift) -> Bool) -> Shift {
-  var shift = Shift(day)
-  while not shift.is_over() { shift.tick(signals(shift)) }
-  shift
-}
-
-fn is_needle_under_51(shift: Shift) -> Bool { Spacing(shift.inspected).progress() < 51 }
+import ../play_helpers { is_needle_under, letting_go_at, mabel_mark }
 
 // The day's saving if Mabel takes over now, and the seconds that she holds this bus before it
 // leaves.
 fn take_over(start: Shift, bus: BusIndex) -> (Int, Int) {
   var shift = copy start, seconds = 0
   while not shift.is_over() {
-    shift.tick(is_needle_under_51(shift))
+    shift.tick(is_needle_under(mabel_mark, shift))
     is_there = shift.inspected.buses[bus].position == start.inspected.buses[bus].position
     if is_there and shift.inspected.is_holding { seconds += 1 }
   }
@@ -21,8 +14,8 @@ fn take_over(start: Shift, bus: BusIndex) -> (Int, Int) {
   (shift.minutes_saved(), seconds)
 }
 
-// A slow model, from the ticket's words. It follows the player's own signal and not the holds, and
-// has Mabel take over twice for each row.
+// A slow model, from the rules in README.md. It follows the player's own signal and not the holds,
+// and has Mabel take over twice for each row.
 fn expect_rows_as_defined(day: Day, signals: fn(Shift) -> Bool) {
   var shift = Shift(day), rows = List<Visit>()
   while not shift.is_over() {
@@ -65,9 +58,9 @@ fn Habit.signals(self, shift: Shift) -> Bool {
     // This catches some buses twice.
     :tapping => shift.now() % 37 != 0
     :long_spells => shift.now() % 1700 < 1100
-    :late_release => Spacing(shift.inspected).progress() < 58
+    :late_release => is_needle_under(58, shift)
     :last_minutes => shift.now() > 9000
-    :clocks_off => shift.now() < 5000 and is_needle_under_51(shift)
+    :clocks_off => shift.now() < 5000 and is_needle_under(mabel_mark, shift)
   }
 }
 
@@ -91,7 +84,7 @@ test "a bus that leaves in the last second has a row, and so has one that's held
 test "a day played just as Mabel plays it loses nothing on any bus" {
   set_time_limit(2m)
   day = each(Day.all)
-  visits = visits_of(played(day, is_needle_under_51))
+  visits = visits_of(letting_go_at(mabel_mark, day))
   expect visits.all(row => row.seconds_held == row.mabel_seconds and row.minutes_against_mabel == 0)
   expect costliest(visits) is none
   if day == :friday { expect visits.size == 24 }

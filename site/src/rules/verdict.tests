@@ -1,5 +1,6 @@
 import ./platform { Passenger }
 import ./town { Scenario }
+import ../play_helpers { letting_go_at, mabel_mark, one_hold_ends }
 
 test "an outcome counts people who are home, held aboard and still queueing" {
   passengers: List<Passenger> = [
@@ -25,32 +26,26 @@ test "the time bunched matches a count of the seconds" {
   var shift = Shift(each(Day.all)), seconds = 0
   while not shift.is_over() {
     if [0, 1, 2].any(index => shift.uninspected.gap_ahead(index) >= 700) { seconds += 1 }
-    shift.tick(shift.now() < 160)
+    shift.tick(shift.now() < one_hold_ends)
   }
 
   expect Verdict(shift).uninspected.bunched_minutes == (seconds + 30) / 60
 }
 
-fn saved_by_releasing_at(day: Day, progress: Int) -> Int {
-  var shift = Shift(day)
-  while not shift.is_over() { shift.tick(Spacing(shift.inspected).progress() < progress) }
-  shift.minutes_saved()
-}
-
 test "Mabel really earns her scores" {
   day = each(Day.all)
-  expect saved_by_releasing_at(day, 51) == saved_by_mabel(day)
+  expect letting_go_at(mabel_mark, day).minutes_saved() == saved_by_mabel(day)
 }
 
 test "on every day, following the gauge earns a star and Mabel can be beaten" {
   day = each(Day.all)
-  scores = [50, 51, 56, 58, 60].map(progress => saved_by_releasing_at(day, progress))
+  scores = [50, 51, 56, 58, 60].map(mark => letting_go_at(mark, day).minutes_saved())
   expect scores.all(score => stars(score, saved_by_mabel(day)) >= 1)
   expect scores.any(score => score > saved_by_mabel(day))
 }
 
 test "holding far too long costs more than it saves" {
-  expect saved_by_releasing_at(:monday, 76) < 0
+  expect letting_go_at(76, :monday).minutes_saved() < 0
 }
 
 expect [-5, 0, 99, 100, 199, 200, 299, 300].map(saved => Int(stars(saved, 300)))

@@ -3,9 +3,8 @@ import ../helpers {
   all_rows, clock_off, finish_monday_with_one_hold, open_like_mabel, open_quietly, rows_shown,
   second_shown, show_all, start_monday, total_shown,
 }
+import ../play_helpers { letting_go_at }
 import ../rules/day { Day }
-import ../rules/shift { Shift }
-import ../rules/spacing { Spacing }
 import ../rules/verdict { saved_by_mabel }
 
 with test_tabs
@@ -60,11 +59,8 @@ test "the short list has a line for the buses that it leaves out, and the full l
 
 test "in either list, the minutes on show add up to the total, which is the saving less Mabel's" {
   set_time_limit(3m)
-
-  // The player lets each bus go when the needle reaches this mark. Mabel's is 51.
-  (day, mark) = (each(Day.all), each(0, 50, 58))
-  var shift = Shift(day)
-  while not shift.is_over() { shift.tick(Spacing(shift.inspected).progress() < mark) }
+  day = each(Day.all)
+  shift = letting_go_at(each(0, 50, 58), day)
   tab = open_quietly()
   helpers.open_as_best(tab, shift)
   for is_full in [false, true] {

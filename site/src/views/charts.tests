@@ -1,12 +1,13 @@
 import test_tabs { css }
-import ../helpers { count_heads, finish_monday_with_one_hold }
+import ../helpers { finish_monday_with_one_hold }
+import ../play_helpers { count_heads, one_hold_ends }
 import ../rules/town { Town }
 
 with test_tabs
 
 test "each chart draws the buses of its own town" {
   tab = finish_monday_with_one_hold()
-  for (id, signal_seconds) in [("inspected", 160), ("uninspected", 0)] {
+  for (id, signal_seconds) in [("inspected", one_hold_ends), ("uninspected", 0)] {
     paths =
       Livery.all.map(livery => tab.attribute(css("#{id} .bus-path.{livery.name}"), "d") else "")
     var monday = Town(Day.monday.scenario())
@@ -30,8 +31,9 @@ test "the hold is marked, and the savings end at the headline's figure" {
 
 test "the savings chart matches a count of heads all through the day" {
   path = finish_monday_with_one_hold().attribute(css(".savings"), "d") else ""
-  for until in [160, 1800, 5400, 9000] {
-    lost = count_heads(160, until: until).minutes() - count_heads(0, until: until).minutes()
+  for until in [one_hold_ends, 1800, 5400, 9000] {
+    lost =
+      count_heads(one_hold_ends, until: until).minutes() - count_heads(0, until: until).minutes()
     expect lost != 0 and path.contains("L{until} {lost}L")
   }
 }

@@ -1,11 +1,12 @@
 import test_tabs { css, wait }
-import ../helpers { HeadCount, clock_off, count_heads, finish_monday_with_one_hold, start_monday }
+import ../helpers { clock_off, finish_monday_with_one_hold, start_monday }
+import ../play_helpers { HeadCount, count_heads, one_hold_ends }
 
 with test_tabs
 
 test "the report's figures match a count of heads" {
   tab = finish_monday_with_one_hold()
-  expect count_heads(160) == HeadCount { queued: 9040 * 60 + 33, held: 2 * 125 + 42 }
+  expect count_heads(one_hold_ends) == HeadCount { queued: 9040 * 60 + 33, held: 2 * 125 + 42 }
   expect count_heads(0) == HeadCount { queued: 8255 * 60 + 53, held: 0 }
   expect tab.texts(css("h2")) == ["You cost the town 790 minutes"]
   expect tab.texts(css(".figures tbody td")).chunks(3).map(row => row.join(" | ")) == [

@@ -1,5 +1,6 @@
 import test_tabs { css, wait }
-import ../helpers { count_heads, open_quietly, start_monday }
+import ../helpers { open_quietly, start_monday }
+import ../play_helpers { count_heads }
 
 with test_tabs
 
