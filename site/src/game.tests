@@ -1,7 +1,8 @@
 import test_tabs { BrowserTab, css, open_tab, wait }
 import ./helpers {
-  all_rows, finish_monday_with_one_hold, hold_until_and_clock_off, is_red_at_post, open_quietly,
-  reach, second_shown, start_monday, total_shown, try_again_from_row,
+  all_rows, blue_retry, finish_monday_with_one_hold, hold_until_and_clock_off, is_red_at_post,
+  open_quietly, play_no_holds, reach, second_shown, start_monday, total_shown, try_again_from_row,
+  wait_for_worker, yellow_retry,
 }
 
 with test_tabs
@@ -173,12 +174,12 @@ test "the browser asks before a reload just when a day is half played" {
 test "trying again from a row opens at its second, with the towns and the score as they were" {
   set_time_limit(2m)
   tab = finish_monday_with_one_hold()
-  try_again_from_row(tab, 2)
-  expect second_shown(tab) == 357 and tab.is_focused(css("#hold"))
+  try_again_from_row(tab, blue_retry.row)
+  expect second_shown(tab) == blue_retry.from and tab.is_focused(css("#hold"))
   expect tab.texts(css(".total strong")) == ["102 min", "91 min"]
   expect tab.texts(css(".balance > *"))[..2] == ["Lost so far", "11 min"]
 
-  hold_until_and_clock_off(tab, 453)
+  hold_until_and_clock_off(tab, blue_retry.until)
   expect tab.is_visible("You cost the town 890 minutes")
   expect all_rows(tab)[..2] == ["2:00, Red, 125, 0, −982", "2:05, Blue, 61, 62, +3"]
   expect total_shown(tab) == "−5,982"
@@ -189,10 +190,10 @@ test "a day that's tried again from its costliest bus counts, and can be tried a
   tab = finish_monday_with_one_hold()
   earlier = all_rows(tab)
   tab.click(css(".headline .try-again"))
-  expect second_shown(tab) == 4913
+  expect second_shown(tab) == yellow_retry.from
   expect tab.texts(css(".balance > *"))[..2] == ["Lost so far", "600 min"]
 
-  hold_until_and_clock_off(tab, 5713)
+  hold_until_and_clock_off(tab, yellow_retry.until)
   expect tab.is_visible("You saved the town 2,095 minutes") and tab.count(css(".hold-mark")) == 2
   expect tab.attribute(css(".headline .stars"), "aria-label") == "1 of 3 stars"
   expect tab.attribute(css(".day.monday .stars"), "aria-label") == "1 of 3 stars"
@@ -202,7 +203,7 @@ test "a day that's tried again from its costliest bus counts, and can be tried a
   expect tab.is_visible("Your costliest bus was Red at 2:00: 982 minutes.")
 
   // The later hold goes, and the earlier one stays.
-  try_again_from_row(tab, 12)
+  try_again_from_row(tab, yellow_retry.row)
   helpers.clock_off(tab)
   expect all_rows(tab) == earlier and tab.count(css(".hold-mark")) == 1
 }
@@ -210,21 +211,21 @@ test "a day that's tried again from its costliest bus counts, and can be tried a
 test "the clock waits two seconds for a press, whichever way the button was pressed" {
   key = each("enter", "space")
   tab = finish_monday_with_one_hold()
-  wait(100ms)
+  wait_for_worker()
   tab.press_in(css(".headline .try-again"), key)
   wait(1900ms)
-  expect second_shown(tab) == 4913 and tab.attribute(css("#hold"), "aria-pressed") == "false"
+  expect second_shown(tab) == yellow_retry.from
+    and tab.attribute(css("#hold"), "aria-pressed") == "false"
   wait(1s)
-  expect second_shown(tab) > 4913
+  expect second_shown(tab) > yellow_retry.from
 }
 
 test "starting over goes back to 2:00, with no holds" {
   tab = finish_monday_with_one_hold()
-  try_again_from_row(tab, 12)
+  try_again_from_row(tab, yellow_retry.row)
   tab.press("p")
   tab.click("Start over")
   expect second_shown(tab) == 0
-  tab.click("Start the day")
-  helpers.clock_off(tab)
+  play_no_holds(tab)
   expect tab.is_visible("You made no difference")
 }

@@ -1,29 +1,46 @@
+// Steps that page tests share. See also play_helpers.tests and screen_helpers.tests.
 import json
-import test_tabs { BrowserTab, css, open_blank_tab, open_tab, wait }
+import test_tabs { BrowserTab, css, open_blank_tab, wait }
 import ./game { Phase }
 import ./play_helpers { like_mabel }
 import ./rules/day { Day }
 import ./rules/shift { Shift }
 import ./rules/town { Town }
 
-// Sound would need a real browser, and a low frame rate makes a long wait quick.
-pub fn open_quietly() -> BrowserTab {
-  tab = open_tab("/")
-  tab.set_frame_rate(4)
+const desktop = (1280, 800)
+
+// This long into a Monday that's held from the start, the town is at second `one_hold_ends`. The
+// 20 ms let the last frame be drawn.
+pub const time_of_one_hold = 5020ms
+
+// A page test's worker answers well within this.
+pub fn wait_for_worker() { wait(100ms) }
+
+// Opens the page, muted since sound would need a real browser. `bests` has the entries of a saved
+// logbook, in JSON. A touch screen gets larger text and buttons from the look, and so needs more
+// room.
+pub fn open_quietly(
+  size: (Int, Int) = desktop,
+  has_touch: Bool = false,
+  bests: Str = "",
+) -> BrowserTab {
+  tab = open_blank_tab()
+  if has_touch { tab.add_touch_screen() }
+  if not bests.is_empty() { tab.store(:local, "logbook", "\{\"bests\":[{bests}]}") }
+  tab.resize(size.0, size.1)
+  tab.visit("/")
+  lower_frame_rate(tab)
   tab.click("Mute")
   tab
 }
 
-// A touch screen gets larger text and buttons from the look, and so needs more room.
-pub fn open_sized(width: Int, height: Int, has_touch: Bool) -> BrowserTab {
-  tab = open_blank_tab()
-  if has_touch { tab.add_touch_screen() }
-  tab.resize(width, height)
-  tab.visit("/")
-  tab.set_frame_rate(4)
-  tab.click("Mute")
-  tab
+pub fn reload(tab: BrowserTab) {
+  tab.reload()
+  lower_frame_rate(tab)
 }
+
+// This makes a long wait quick.
+fn lower_frame_rate(tab: BrowserTab) { tab.set_frame_rate(4) }
 
 // Opens Monday and starts it. The red bus is at the post, and is ready to leave in about a second.
 pub fn start_monday() -> BrowserTab {
@@ -87,55 +104,88 @@ pub fn clock_off(tab: BrowserTab) {
   tab.click("Clock off early")
 }
 
-// Signals for the day's first 160 seconds, and never again.
 pub fn finish_monday_with_one_hold() -> BrowserTab {
   tab = open_quietly()
   play_one_hold(tab)
   tab
 }
 
+// Signals until second `one_hold_ends`, and clocks off.
 pub fn play_one_hold(tab: BrowserTab) {
   tab.click("Start the day")
   tab.key_down("space")
-  wait(5020ms)
+  wait(time_of_one_hold)
   tab.key_up("space")
   clock_off(tab)
 }
 
-// Plays Monday as Mabel would, except that a bus whose row has one of these times is held for that
-// many seconds. It's stored as the day's best, and opened with "See your best".
-pub fn open_like_mabel(tab: BrowserTab, except: [(Str, Int)]) {
-  open_as_best(tab, like_mabel(except))
+pub fn play_no_holds(tab: BrowserTab) {
+  tab.click("Start the day")
+  clock_off(tab)
 }
 
-pub fn open_as_best(tab: BrowserTab, shift: Shift) {
-  best = "\"minutes_saved\":{shift.minutes_saved()},\"holds\":{json.encode(shift.holds)}"
-  tab.store(:local, "logbook", "\{\"bests\":[\{\"day\":\"{shift.day.name}\",{best}}]}")
-  tab.reload()
-  tab.set_frame_rate(4)
-  tab.click(css(".day.{shift.day.name}"))
-  wait(100ms)
+// Puts the button down, and leaves it down until the day has ended by itself.
+pub fn hold_to_end_of_day(tab: BrowserTab) {
+  tab.key_down("space")
+  wait(340s)
+}
+
+// The offer comes once the kept play has been checked.
+pub fn offers_best(tab: BrowserTab) -> Bool {
+  wait_for_worker()
+  tab.is_visible("See your best")
+}
+
+pub fn see_best(tab: BrowserTab) {
+  expect offers_best(tab)
   tab.click("See your best")
-  wait(100ms)
 }
 
-// Scrolls the page until the top of this element is at about this height in the window.
-pub fn scroll_until(tab: BrowserTab, selector: Str, top: F64) {
-  tab.scroll_by(css(".bus-by-bus h3"), 0, tab.bounding_box(css(selector)).y - top)
-  wait(500ms)
+// Opens the report of a finished day, by saving it as that day's best.
+pub fn open_report_of(
+  shift: Shift,
+  size: (Int, Int) = desktop,
+  has_touch: Bool = false,
+) -> BrowserTab {
+  play = "\"minutes_saved\":{shift.minutes_saved()},\"holds\":{json.encode(shift.holds)}"
+  tab = open_quietly(
+    size: size,
+    has_touch: has_touch,
+    bests: "\{\"day\":\"{shift.day.name}\",{play}}",
+  )
+  tab.click(css(".day.{shift.day.name}"))
+  see_best(tab)
+  wait_for_worker()
+  tab
 }
 
-// Pointing at any smaller element might scroll to it first.
-pub fn point_on_screen(tab: BrowserTab, x: F64, y: F64) {
-  body = tab.bounding_box(css("body"))
-  tab.point_at(css("body"), x - body.x, y - body.y)
+// Opens the report of a Monday that was played as Mabel plays it, but without holding Yellow at
+// 2:28. That's the only row of its short list.
+pub fn open_missed_yellow(size: (Int, Int) = desktop, has_touch: Bool = false) -> BrowserTab {
+  open_report_of(like_mabel([("2:28", 0)]), size: size, has_touch: has_touch)
+}
+
+// Picking that row moves the replay to this moment.
+pub const missed_yellow_moment = 172
+
+// The replay's position among the day's records, of which there are six to a minute.
+pub fn moment(tab: BrowserTab) -> Int {
+  tab.value("Time of day").to_int() else panic("not a number")
 }
 
 // Waits for the report's table, and has it list every bus if it doesn't already.
 pub fn show_all(tab: BrowserTab) {
-  wait(100ms)
+  wait_for_worker()
   if tab.is_visible("Show all") { tab.click("Show all") }
 }
+
+// A second try at the day with one hold. It begins at a row of the full table, whose second is
+// `from`, and holds that bus until `until`.
+pub data Retry { row: Int, from: Int, until: Int }
+
+// Holding Blue at 2:05 makes that day worse, and holding Yellow at 3:21, its costliest, mends it.
+pub const blue_retry = Retry { row: 2, from: 357, until: 453 }
+pub const yellow_retry = Retry { row: 12, from: 4913, until: 5713 }
 
 // Tries again from a row of the full table, of which the first is 1.
 pub fn try_again_from_row(tab: BrowserTab, place: Int) {
@@ -155,7 +205,7 @@ pub fn hold_until_and_clock_off(tab: BrowserTab, second: Int) {
 
 // Waits for the report's table, and writes each row as "2:28, Yellow, 0, 175, −629".
 pub fn rows_shown(tab: BrowserTab, which: Str = ".visit") -> List<Text> {
-  wait(100ms)
+  wait_for_worker()
   tab.texts(css("{which} td:nth-child(-n + 5)")).chunks(5).map(cells => cells.join(", "))
 }
 
@@ -165,7 +215,7 @@ pub fn all_rows(tab: BrowserTab) -> List<Text> {
 }
 
 pub fn total_shown(tab: BrowserTab) -> Text {
-  wait(100ms)
+  wait_for_worker()
   tab.texts(css(".sum td"))[0]
 }
 

@@ -1,7 +1,8 @@
-import test_tabs { BrowserTab, css, open_tab, wait }
+import test_tabs { BrowserTab, css, open_tab }
 import ./helpers {
-  all_rows, clock_off, finish_monday_with_one_hold, follow_gauge, hold_until_and_clock_off,
-  open_quietly, play_one_hold, total_shown, try_again_from_row,
+  all_rows, blue_retry, clock_off, finish_monday_with_one_hold, follow_gauge,
+  hold_until_and_clock_off, offers_best, open_quietly, play_no_holds, play_one_hold, reload,
+  see_best, total_shown, try_again_from_row, yellow_retry,
 }
 import ./play_helpers { letting_go_at, mabel_mark }
 
@@ -25,8 +26,7 @@ test "following the gauge earns stars, which outlast a worse day and a reload" {
   expect tab.count(css(".headline .earned")) == 1
 
   tab.click("Try Friday again")
-  tab.click("Start the day")
-  clock_off(tab)
+  play_no_holds(tab)
   tab.reload()
   tab.click(css(".day.friday"))
   expect stars_on(tab, :friday) == "1 of 3 stars" and stars_on(tab, :monday) == "0 of 3 stars"
@@ -47,8 +47,7 @@ test "two tabs keep each other's results" {
 test "the report still appears when nothing can be saved" {
   tab = open_tab("/")
   tab.set_storage_full(true)
-  tab.click("Start the day")
-  clock_off(tab)
+  play_no_holds(tab)
   expect tab.is_visible("You made no difference")
 }
 
@@ -75,36 +74,13 @@ test "a day's best is the most that was ever saved on it, with the first play th
   }
 }
 
-// The offer comes once the kept play has been checked.
-fn offers_best(tab: BrowserTab) -> Bool {
-  wait(100ms)
-  tab.is_visible("See your best")
-}
-
-fn see_best(tab: BrowserTab) {
-  expect offers_best(tab)
-  tab.click("See your best")
-}
-
-fn reload(tab: BrowserTab) {
-  tab.reload()
-  tab.set_frame_rate(4)
-}
-
-fn open_with(bests: Str) -> BrowserTab {
-  tab = open_quietly()
-  tab.store(:local, "logbook", "\{\"bests\":[{bests}]}")
-  reload(tab)
-  tab
-}
-
 test "a worse try doesn't lose the best day, whose whole report opens again" {
   set_time_limit(2m)
   tab = finish_monday_with_one_hold()
   expect not offers_best(tab)
   (report, stored) = (tab.screen(), tab.stored(:local, "logbook"))
-  try_again_from_row(tab, 2)
-  hold_until_and_clock_off(tab, 453)
+  try_again_from_row(tab, blue_retry.row)
+  hold_until_and_clock_off(tab, blue_retry.until)
   expect tab.is_visible("You cost the town 890 minutes") and total_shown(tab) == "−5,982"
   tab.click("Show all")
   tab.click("Show Blue at 2:05")
@@ -122,14 +98,14 @@ test "a worse try doesn't lose the best day, whose whole report opens again" {
 
 test "an old best has no play until it's beaten, and the new one can be tried again after a reload" {
   set_time_limit(3m)
-  tab = open_with(`{"day":"monday","minutes_saved":2000}`)
+  tab = open_quietly(bests: `{"day":"monday","minutes_saved":2000}`)
   expect tab.is_visible("Your best: 2,000 min") and stars_on(tab, :monday) == "1 of 3 stars"
   expect not offers_best(tab)
   play_one_hold(tab)
   expect tab.is_visible("You cost the town 790 minutes") and not offers_best(tab)
 
-  try_again_from_row(tab, 12)
-  hold_until_and_clock_off(tab, 5713)
+  try_again_from_row(tab, yellow_retry.row)
+  hold_until_and_clock_off(tab, yellow_retry.until)
   rows = all_rows(tab)
   reload(tab)
   expect offers_best(tab)
@@ -164,7 +140,9 @@ test "a best whose play is damaged, or doesn't give its score, stays but can't b
     (0, `null`, false),
   )
   tuesday = `{"day":"tuesday","minutes_saved":0,"holds":[]}`
-  tab = open_with("\{\"day\":\"monday\",\"minutes_saved\":{score},\"holds\":{holds}},{tuesday}")
+  tab = open_quietly(
+    bests: "\{\"day\":\"monday\",\"minutes_saved\":{score},\"holds\":{holds}},{tuesday}"
+  )
   expect tab.is_visible("Your best: {score.with_commas()} min") and offers_best(tab) == is_sound
 
   // No day has another's offer, even for a moment.
@@ -179,9 +157,8 @@ test "a tie keeps the earlier play, or the lack of one" {
 
   // Holding Yellow for one second at 2:11 makes no difference.
   holds = each(`,"holds":[{"from":705,"until":706}]`, "")
-  tab = open_with("\{\"day\":\"monday\",\"minutes_saved\":0{holds}}")
-  tab.click("Start the day")
-  clock_off(tab)
+  tab = open_quietly(bests: "\{\"day\":\"monday\",\"minutes_saved\":0{holds}}")
+  play_no_holds(tab)
   expect tab.is_visible("You made no difference") and offers_best(tab) == (holds != "")
   if holds != "" {
     see_best(tab)
@@ -192,7 +169,7 @@ test "a tie keeps the earlier play, or the lack of one" {
 test "a day played just as Mabel plays it has every row, and no costliest bus" {
   set_time_limit(2m)
   shift = letting_go_at(mabel_mark, :monday)
-  tab = open_with(json.encode(Best {
+  tab = open_quietly(bests: json.encode(Best {
     day: :monday,
     minutes_saved: 5092,
     holds: json.encode_raw(shift.holds),
@@ -210,7 +187,7 @@ test "a better play in another tab is the one that's offered, and a worse one is
   first = finish_monday_with_one_hold()
   second = open_tab("/")
   expect offers_best(second) and not offers_best(first)
-  try_again_from_row(first, 2)
+  try_again_from_row(first, blue_retry.row)
   first.press("p")
   second.click("Start the day")
   clock_off(second)

@@ -1,28 +1,15 @@
 import test_tabs { BoundingBox, BrowserTab, css, wait }
-import ./helpers { clock_off, open_sized, point_on_screen, scroll_until }
+import ./helpers {
+  clock_off, missed_yellow_moment, moment, offers_best, open_missed_yellow, open_quietly,
+  play_no_holds, play_one_hold, rows_shown, second_shown, total_shown, try_again_from_row,
+}
 import ./rules/day { Day }
+import ./screen_helpers {
+  click_on_screen, is_inside, page_top, phones, point_on_screen, resize, scroll_until, spot_in,
+  tablets,
+}
 
 with test_tabs
-
-const phones: List<(Int, Int)> = [(360, 640), (390, 800), (640, 360), (667, 375), (844, 390)]
-
-// Larger screens, most of them on one side or the other of a change of layout.
-const tablets: List<(Int, Int)> = [
-  (831, 832), (831, 640), (832, 607), (832, 608), (1199, 360), (1199, 608),
-]
-
-// The half pixel allows for the browser's rounding.
-fn is_inside(inner: BoundingBox, outer: BoundingBox) -> Bool {
-  inner.x > outer.x - 0.5
-    and inner.y > outer.y - 0.5
-    and inner.x + inner.width < outer.x + outer.width + 0.5
-    and inner.y + inner.height < outer.y + outer.height + 0.5
-}
-
-fn resize(tab: BrowserTab, size: (Int, Int)) -> BoundingBox {
-  tab.resize(size.0, size.1)
-  BoundingBox { x: 0.0, y: 0.0, width: F64(size.0), height: F64(size.1) }
-}
 
 fn expect_whole_game_on(tab: BrowserTab, screen: BoundingBox) {
   words = ".clock, .news, .advice, .gaps span, .balance > *"
@@ -54,11 +41,11 @@ fn expect_whole_pictures(tab: BrowserTab) {
 
 test "in the middle of a hold, the whole game is on the screen, however it's turned" {
   set_time_limit(2m)
-  tab = open_sized(390, 800, each(false, true))
+  tab = open_quietly(size: (390, 800), has_touch: each(false, true))
   tab.click("Start the day")
   tab.finger_down(css("#hold"), 20, 20)
   wait(14s)
-  expect helpers.second_shown(tab) == 448
+  expect second_shown(tab) == 448
 
   // The first change of size turns the phone on its side.
   for size in phones.reversed() + tablets {
@@ -71,7 +58,7 @@ test "in the middle of a hold, the whole game is on the screen, however it's tur
 test "on the smallest phone, a whole day stays on the screen, and the button never moves" {
   set_time_limit(4m)
   size = each((360, 640), (640, 360))
-  tab = open_sized(size.0, size.1, true)
+  tab = open_quietly(size: size, has_touch: true)
   screen = resize(tab, size)
 
   // Wednesday has every kind of news.
@@ -91,7 +78,7 @@ test "on the smallest phone, a whole day stays on the screen, and the button nev
 }
 
 test "a desktop keeps its title, dials and totals, even in a laptop's short window" {
-  tab = open_sized(1280, 800, false)
+  tab = open_quietly()
   tab.click("Start the day")
   for size in [(1280, 800), (1280, 560), (1024, 768)] {
     _ = resize(tab, size)
@@ -104,20 +91,18 @@ test "a desktop keeps its title, dials and totals, even in a laptop's short wind
 test "on each day, the start button is wholly on the first screen, with or without a best score" {
   set_time_limit(2m)
   (has_touch, has_bests) = each((false, false), (true, false), (true, true))
-  tab = open_sized(360, 640, has_touch)
+  tab = open_quietly(size: (360, 640), has_touch: has_touch)
   for day in Day.all {
     tab.click(css(".day.{day.name}"))
     if has_bests {
-      tab.click("Start the day")
-      clock_off(tab)
+      play_no_holds(tab)
       tab.click("Try {day.label} again")
-      wait(100ms)
-      expect tab.is_visible("Your best: 0 min") and tab.is_visible("See your best")
+      expect offers_best(tab) and tab.is_visible("Your best: 0 min")
     }
 
     for size in phones + tablets {
       screen = resize(tab, size)
-      expect tab.bounding_box(css("html")).y == 0.0
+      expect page_top(tab) == 0.0
       expect is_inside(tab.bounding_box("Start the day"), screen)
       expect not tab.overflows_horizontally(css("html"))
     }
@@ -130,15 +115,15 @@ fn expect_table_fits(tab: BrowserTab) {
 
 test "the report's table fits, and trying again from its last row puts the whole game on the screen" {
   set_time_limit(3m)
-  tab = open_sized(360, 640, each(false, true))
-  helpers.play_one_hold(tab)
+  tab = open_quietly(size: (360, 640), has_touch: each(false, true))
+  play_one_hold(tab)
   for size in phones + tablets {
     screen = resize(tab, size)
-    expect helpers.total_shown(tab) == "−5,882"
+    expect total_shown(tab) == "−5,882"
     expect_table_fits(tab)
     tab.click("Show all")
     expect_table_fits(tab)
-    helpers.try_again_from_row(tab, 21)
+    try_again_from_row(tab, 21)
     expect_whole_game_on(tab, screen)
     clock_off(tab)
   }
@@ -146,15 +131,15 @@ test "the report's table fits, and trying again from its last row puts the whole
 
 test "the table fits the smallest phone with the widest figures that a day can have" {
   set_time_limit(3m)
-  tab = open_sized(360, 640, true)
+  tab = open_quietly(size: (360, 640), has_touch: true)
   for label in ["Brisk", "Start the day"] { tab.click(label) }
   clock_off(tab)
 
   // Yellow has the longest name, and is held from 2:11 until the day ends.
-  helpers.try_again_from_row(tab, 3)
+  try_again_from_row(tab, 3)
   tab.key_down("space")
   wait(200s)
-  expect helpers.rows_shown(tab, ".costliest") == ["2:11, Yellow, 10,095, 13, −65,811"]
+  expect rows_shown(tab, ".costliest") == ["2:11, Yellow, 10,095, 13, −65,811"]
 
   // A scroll bar would take 15 pixels.
   for width in [360, 345] {
@@ -178,8 +163,7 @@ fn expect_map_in_view(tab: BrowserTab, screen: BoundingBox, time: Str) {
 test "picking a row of either list brings its map into view, clear of the slider" {
   set_time_limit(3m)
   has_touch = each(false, true)
-  tab = open_sized(360, 640, has_touch)
-  helpers.open_like_mabel(tab, [("2:28", 0)])
+  tab = open_missed_yellow(size: (360, 640), has_touch: has_touch)
   tab.press_in("Show Yellow at 2:28", "enter")
   expect_map_in_view(tab, resize(tab, (360, 640)), "2:28")
 
@@ -194,18 +178,9 @@ test "picking a row of either list brings its map into view, clear of the slider
   }
 }
 
-fn click_at(tab: BrowserTab, selector: Str) {
-  box = tab.bounding_box(css(selector))
-  point_on_screen(tab, box.x + 20.0, box.y + 10.0)
-  tab.pointer_down()
-  tab.pointer_up()
-  wait(500ms)
-}
-
 test "picking a row moves the page just if its map is off the screen or under the slider" {
   set_time_limit(3m)
-  tab = open_sized(1280, 720, false)
-  helpers.open_like_mabel(tab, [("2:28", 0)])
+  tab = open_missed_yellow(size: (1280, 720))
 
   // The slider is 48 pixels high, and only a phone keeps it at the top of the screen.
   for (size, top, moves) in [
@@ -219,7 +194,9 @@ test "picking a row moves the page just if its map is off the screen or under th
     scroll_until(tab, "#inspected-map", top)
     expect (tab.bounding_box(css("#inspected-map")).y - top).abs() < 1.0
     before = tab.bounding_box(css("html"))
-    click_at(tab, ".visit .row-link")
+    (x, y) = spot_in(tab, ".visit .row-link")
+    click_on_screen(tab, x, y)
+    wait(500ms)
     expect (tab.bounding_box(css("html")) != before) == moves
     expect_map_in_view(tab, screen, "2:28")
   }
@@ -228,23 +205,25 @@ test "picking a row moves the page just if its map is off the screen or under th
   tab.click("Show all")
   scroll_until(tab, ".visit:nth-child(25)", 670.0)
   before = tab.bounding_box(css("html"))
-  click_at(tab, ".visit:nth-child(25) .row-link")
+  (x, y) = spot_in(tab, ".visit:nth-child(25) .row-link")
+  click_on_screen(tab, x, y)
+  wait(500ms)
   expect tab.bounding_box(css("html")) == before
   expect_map_in_view(tab, screen, "4:52")
 }
 
 test "a chart that slides under the mouse leaves the moment alone until the mouse really moves" {
   set_time_limit(2m)
-  tab = open_sized(1280, 720, false)
-  helpers.open_like_mabel(tab, [("2:28", 0)])
+  tab = open_missed_yellow(size: (1280, 720))
   tab.click("Show Yellow at 2:28")
   (target, top) = each((".visit td:nth-child(3)", 300.0), (".length button", 20.0))
   if target == ".length button" { tab.click("Show all") }
   scroll_until(tab, target, top)
-  (x, y) = (tab.bounding_box(css(target)).x + 20.0, top + 10.0)
-  click_at(tab, target)
+  (x, y) = spot_in(tab, target)
+  click_on_screen(tab, x, y)
+  wait(500ms)
   point_on_screen(tab, x + 2.0, y)
-  expect tab.value("Time of day") == "172"
+  expect moment(tab) == missed_yellow_moment
 
   // Once the mouse has moved, the chart follows it anywhere.
   var moments = Set.of([tab.value("Time of day")])
@@ -264,18 +243,16 @@ test "on a phone, Replay brings the map into view, and at the top of a desktop i
   set_time_limit(3m)
   (size, moves) =
     each(((360, 640), true), ((390, 844), true), ((640, 360), true), ((1280, 720), false))
-  tab = open_sized(size.0, size.1, moves)
-  helpers.open_like_mabel(tab, [("2:28", 0)])
+  tab = open_missed_yellow(size: size, has_touch: moves)
   tab.click("Replay")
   wait(500ms)
   expect_replay_in_view(tab, resize(tab, size))
-  expect (tab.bounding_box(css("html")).y < 0.0) == moves
+  expect (page_top(tab) < 0.0) == moves
 }
 
 test "from anywhere on any screen, Replay moves the page just if the map is out of view, and only once" {
   set_time_limit(4m)
-  tab = open_sized(360, 640, each(false, true))
-  helpers.open_like_mabel(tab, [("2:28", 0)])
+  tab = open_missed_yellow(size: (360, 640), has_touch: each(false, true))
 
   // The button keeps the focus, so a key can press it even when it's off the screen.
   tab.focus("Replay")
@@ -296,7 +273,7 @@ test "from anywhere on any screen, Replay moves the page just if the map is out 
       scroll_until(tab, "html", 0.0)
       tab.press("enter")
       wait(100ms)
-      expect tab.bounding_box(css("html")).y == 0.0 and tab.is_visible("Replay")
+      expect page_top(tab) == 0.0 and tab.is_visible("Replay")
     }
   }
 }

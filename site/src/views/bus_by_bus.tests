@@ -1,9 +1,10 @@
 import test_tabs { BrowserTab, css, wait }
 import ../helpers {
-  all_rows, clock_off, finish_monday_with_one_hold, open_like_mabel, open_quietly, rows_shown,
-  second_shown, show_all, start_monday, total_shown,
+  all_rows, clock_off, finish_monday_with_one_hold, hold_to_end_of_day, missed_yellow_moment,
+  moment, open_missed_yellow, open_quietly, open_report_of, play_no_holds, play_one_hold,
+  rows_shown, second_shown, show_all, start_monday, total_shown,
 }
-import ../play_helpers { letting_go_at }
+import ../play_helpers { letting_go_at, like_mabel }
 import ../rules/day { Day }
 import ../rules/verdict { saved_by_mabel }
 
@@ -44,13 +45,7 @@ test "the short list has a line for the buses that it leaves out, and the full l
     (false, 11, -5063, "10 other buses −29", "−5,092"),
   )
   tab = open_quietly()
-  if holds {
-    helpers.play_one_hold(tab)
-  } else {
-    tab.click("Start the day")
-    clock_off(tab)
-  }
-
+  if holds { play_one_hold(tab) } else { play_no_holds(tab) }
   expect rows_shown(tab).size == rows and minutes_in(tab, ".visit td:nth-child(5)").sum() == listed
   expect others_shown(tab) == [others] and total_shown(tab) == total
   expect tab.count(css(".others button")) == 0
@@ -61,8 +56,7 @@ test "in either list, the minutes on show add up to the total, which is the savi
   set_time_limit(3m)
   day = each(Day.all)
   shift = letting_go_at(each(0, 50, 58), day)
-  tab = open_quietly()
-  helpers.open_as_best(tab, shift)
+  tab = open_report_of(shift)
   for is_full in [false, true] {
     if is_full { show_all(tab) }
     column = minutes_in(tab, ".visits tbody td:nth-last-child(2)")
@@ -75,8 +69,7 @@ test "in either list, the minutes on show add up to the total, which is the savi
 test "a bus that's held all day has the only row" {
   set_time_limit(2m)
   tab = start_monday()
-  tab.key_down("space")
-  wait(340s)
+  hold_to_end_of_day(tab)
   expect tab.is_visible("You cost the town 68,956 minutes")
   expect rows_shown(tab) == ["2:00, Red, 10,765, 0, −74,048"] and total_shown(tab) == "−74,048"
   expect tab.count(css(".others")) == 0
@@ -89,13 +82,11 @@ test "the headline and charts don't wait for the table, and no other play's rows
 
   // The first play's rows are still being worked out when the second ends.
   tab.click("Try Monday again")
-  tab.click("Start the day")
-  clock_off(tab)
+  play_no_holds(tab)
   expect all_rows(tab)[0] == "2:00, Red, 0, 0, 0" and total_shown(tab) == "−5,092"
 
   tab.click("On to Tuesday")
-  tab.click("Start the day")
-  clock_off(tab)
+  play_no_holds(tab)
   expect tab.count(css(".visit")) == 0 and not tab.has_text(css(".headline"), "costliest")
   expect rows_shown(tab).size > 0 and total_shown(tab) == "−4,423"
 }
@@ -138,12 +129,6 @@ test "on a desktop, the map of the picked moment is in view beside any row" {
 
 const missed_yellow = "2:28, Yellow, 0, 175, −629"
 
-fn report_like_mabel(except: [(Str, Int)]) -> BrowserTab {
-  tab = open_quietly()
-  open_like_mabel(tab, except)
-  tab
-}
-
 fn expect_short_list(tab: BrowserTab, rows: List<Text>, left_out: Int, total: Str) {
   expect rows_shown(tab) == rows and total_shown(tab) == total
   expect tab.texts(css(".length > *"))
@@ -151,7 +136,7 @@ fn expect_short_list(tab: BrowserTab, rows: List<Text>, left_out: Int, total: St
 }
 
 test "a day played just as Mabel plays it lists no bus until they're all asked for" {
-  tab = report_like_mabel([])
+  tab = open_report_of(like_mabel([]))
   expect_short_list(tab, [], 26, "0")
   expect others_shown(tab) == ["26 other buses 0"]
   expect tab.is_visible("No bus made much difference.")
@@ -165,36 +150,36 @@ test "a day played just as Mabel plays it lists no bus until they're all asked f
 }
 
 test "the one bus that mattered is listed alone, and can be picked and tried again" {
-  tab = report_like_mabel([("2:28", 0)])
+  tab = open_missed_yellow()
   expect tab.is_visible("You saved the town 4,463 minutes")
   expect_short_list(tab, [missed_yellow], 24, "−629")
   expect rows_shown(tab, ".costliest") == [missed_yellow]
   expect others_shown(tab) == ["24 other buses 0"]
   tab.click("Show Yellow at 2:28")
-  expect tab.value("Time of day") == "172"
+  expect moment(tab) == missed_yellow_moment
   tab.click(css(".visit .try-again"))
   expect second_shown(tab) == 1721
 }
 
 test "a bus that gained or lost just 50 minutes is listed" {
-  tab = report_like_mabel([("2:28", 0), ("4:13", 48), ("4:29", 31)])
+  tab = open_report_of(like_mabel([("2:28", 0), ("4:13", 48), ("4:29", 31)]))
   rows: List<Text> = [missed_yellow, "4:13, Red, 48, 0, +50", "4:29, Yellow, 31, 0, −50"]
   expect_short_list(tab, rows, 22, "−629")
 }
 
 test "a bus that gained or lost 49 minutes is left out, and the replay stays at it" {
-  tab = report_like_mabel([("2:28", 0), ("4:13", 49), ("4:40", 162)])
+  tab = open_report_of(like_mabel([("2:28", 0), ("4:13", 49), ("4:40", 162)]))
   expect_short_list(tab, [missed_yellow], 24, "−629")
   rows = all_rows(tab)
   expect rows[18] == "4:13, Red, 49, 0, +49" and rows[22] == "4:40, Blue, 162, 84, −49"
   tab.click("Show Red at 4:13")
   tab.click("Show fewer")
   expect_short_list(tab, [missed_yellow], 24, "−629")
-  expect tab.value("Time of day") == "799"
+  expect moment(tab) == 799
 }
 
 test "the costliest bus is listed however little it lost" {
-  tab = report_like_mabel([("4:44", 8)])
+  tab = open_report_of(like_mabel([("4:44", 8)]))
   expect tab.is_visible("You saved the town 5,082 minutes")
   expect_short_list(tab, ["4:44, Yellow, 8, 0, −10"], 25, "−10")
   expect rows_shown(tab, ".costliest") == ["4:44, Yellow, 8, 0, −10"]
@@ -202,10 +187,9 @@ test "the costliest bus is listed however little it lost" {
 
 test "a table that leaves nothing out has no count or button, and every report opens short" {
   set_time_limit(2m)
-  tab = report_like_mabel([("4:44", 8)])
+  tab = open_report_of(like_mabel([("4:44", 8)]))
   for label in ["Show all", "Try Monday again", "Start the day"] { tab.click(label) }
-  tab.key_down("space")
-  wait(340s)
+  hold_to_end_of_day(tab)
   tab.key_up("space")
   expect rows_shown(tab) == ["2:00, Red, 10,765, 0, −74,048"] and tab.count(css(".length")) == 0
 
@@ -226,7 +210,7 @@ test "switching lists keeps the focus, the score, the kept play and the replay's
     ("Show fewer", "Show all", short.size),
   ] {
     if key is some(pressed) { tab.press_in(label, pressed) } else { tab.click(label) }
-    expect tab.is_focused(next) and tab.value("Time of day") == "491"
+    expect tab.is_focused(next) and moment(tab) == 491
     expect rows_shown(tab).size == size and total_shown(tab) == "−5,882"
   }
 

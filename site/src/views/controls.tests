@@ -1,5 +1,6 @@
 import test_tabs { BrowserTab, css, wait }
 import ../helpers { hold_monday_until, play_in_step, second_shown }
+import ../play_helpers { one_hold_ends }
 import ../rules/day { Day }
 import ../rules/town { Town }
 
@@ -15,7 +16,8 @@ test "with all three buses at the stop, the last is a full lap ahead of the firs
 }
 
 test "the needle points at each of the gauge's words from above, and covers none" {
-  (held, released, word) = each((0, 0s, "Go"), (160, 0s, "Late"), (160, 500ms, "Too close"))
+  (held, released, word) =
+    each((0, 0s, "Go"), (one_hold_ends, 0s, "Late"), (one_hold_ends, 500ms, "Too close"))
   tab = hold_monday_until(held)
   tab.key_up("space")
   wait(released)
@@ -27,7 +29,7 @@ test "the needle points at each of the gauge's words from above, and covers none
 }
 
 test "after Red has been held, the gauge says to hold Blue, and names Blue's neighbours" {
-  tab = hold_monday_until(160)
+  tab = hold_monday_until(one_hold_ends)
   tab.key_up("space")
   wait(500ms)
   expect second_shown(tab) == 192 and gauge_words(tab)[0] == "Blue is coming, too soon."

@@ -1,15 +1,11 @@
-import test_tabs { css, wait }
-import ../helpers { clock_off, open_sized }
+import test_tabs { css }
+import ../helpers { open_quietly, play_one_hold }
 
 with test_tabs
 
 test "the table's text is clear of its sides, and nothing scrolls sideways" {
-  tab = open_sized(1280, 800, each(false, true))
-  tab.click("Start the day")
-  tab.key_down("space")
-  wait(5020ms)
-  tab.key_up("space")
-  clock_off(tab)
+  tab = open_quietly(has_touch: each(false, true))
+  play_one_hold(tab)
   expect tab.texts(css("h2")) == ["You cost the town 790 minutes"]
   expect tab.texts(css("tr")).has("All waiting 9,046 min 8,256 min")
   for width in [1280, 360] {

@@ -1,7 +1,6 @@
 import test_tabs { BrowserTab, css, wait }
-import ../helpers {
-  finish_monday_with_one_hold, open_like_mabel, open_sized, point_on_screen, scroll_until,
-}
+import ../helpers { finish_monday_with_one_hold, missed_yellow_moment, moment, open_missed_yellow }
+import ../screen_helpers { click_on_screen, page_top, point_on_screen, scroll_until, touch }
 
 with test_tabs
 
@@ -39,53 +38,15 @@ test "pointing at a chart picks the time that's under the pointer" {
   expect tab.is_visible("With you, at 3:00")
 }
 
-fn open_missed_yellow(width: Int, height: Int, has_touch: Bool) -> BrowserTab {
-  tab = open_sized(width, height, has_touch)
-  open_like_mabel(tab, [("2:28", 0)])
-  tab
-}
-
-// The replay's position among the day's records, of which there are six to a minute.
-fn moment(tab: BrowserTab) -> Int { tab.value("Time of day").to_int() else panic("not a number") }
-
 // The moment that the charts have this far from the window's left.
 fn moment_at(tab: BrowserTab, x: F64) -> Int {
   chart = tab.bounding_box(css("#inspected .plot"))
   ((x - chart.x) / chart.width * 1080.0).round().to_int() else panic("not a number")
 }
 
-fn page_top(tab: BrowserTab) -> F64 { tab.bounding_box(css("html")).y }
-
-// Puts a finger on the first point of the window, slides it through the rest, and lifts it.
-// `check` runs while it's at each point.
-fn touch(tab: BrowserTab, points: [(F64, F64)], check: fn()) {
-  for i, (x, y) in points {
-    body = tab.bounding_box(css("body"))
-    if i == 0 {
-      tab.finger_down(css("body"), x - body.x, y - body.y)
-    } else {
-      tab.finger_move(css("body"), x - body.x, y - body.y)
-    }
-
-    check()
-  }
-
-  tab.finger_up()
-}
-
-fn click_on_screen(tab: BrowserTab, x: F64, y: F64, by_touch: Bool = false) {
-  if by_touch {
-    return touch(tab, [(x, y)], () => {})
-  }
-
-  point_on_screen(tab, x, y)
-  tab.pointer_down()
-  tab.pointer_up()
-}
-
 test "a swipe up from a chart scrolls the page and keeps the moment, and a tap picks one" {
   set_time_limit(2m)
-  tab = open_missed_yellow(360, 640, true)
+  tab = open_missed_yellow(size: (360, 640), has_touch: true)
   tab.tap("Show Yellow at 2:28")
   scroll_until(tab, "#uninspected .plot", 400.0)
   before = page_top(tab)
@@ -99,7 +60,7 @@ test "a swipe up from a chart scrolls the page and keeps the moment, and a tap p
 
 test "a double click on a row keeps its moment, and a later click on the chart picks another" {
   set_time_limit(2m)
-  tab = open_missed_yellow(1280, 720, false)
+  tab = open_missed_yellow(size: (1280, 720))
   scroll_until(tab, "html", -5000.0)
   y = tab.bounding_box(css(".visit")).y + 20.0
   click_on_screen(tab, 400.0, y)
@@ -113,7 +74,7 @@ test "a double click on a row keeps its moment, and a later click on the chart p
 
 test "after a row is picked with Enter, a nudge of the mouse keeps its moment" {
   set_time_limit(2m)
-  tab = open_missed_yellow(1280, 720, false)
+  tab = open_missed_yellow(size: (1280, 720))
   scroll_until(tab, "html", -5000.0)
   point_on_screen(tab, 400.0, 300.0)
   tab.press_in("Show Yellow at 2:28", "enter")
@@ -126,8 +87,8 @@ test "after a row is picked with Enter, a nudge of the mouse keeps its moment" {
 
 test "wherever a touch begins and however it wanders, it changes no moment if it scrolls the page" {
   set_time_limit(3m)
-  tab = open_missed_yellow(360, 640, true)
-  tab.type("Time of day", "172")
+  tab = open_missed_yellow(size: (360, 640), has_touch: true)
+  tab.type("Time of day", "{missed_yellow_moment}")
   swipes: List<List<(F64, F64)>> = [
     [(0.0, -150.0)],
     [(0.0, 150.0)],
@@ -144,17 +105,17 @@ test "wherever a touch begins and however it wanders, it changes no moment if it
       (before, box) = (page_top(tab), tab.bounding_box(css(part)))
       (x, y) = (box.x + box.width * 0.6, box.y + box.height / 2.0)
       touch(tab, [(x, y)] + swipe.map(((dx, dy)) => (x + dx, y + dy)), () => {
-        expect moment(tab) == 172
+        expect moment(tab) == missed_yellow_moment
       })
 
-      expect page_top(tab) != before and moment(tab) == 172
+      expect page_top(tab) != before and moment(tab) == missed_yellow_moment
     }
   }
 }
 
 test "a tap or a sideways drag picks the moment where the finger is, and doesn't scroll" {
   set_time_limit(2m)
-  tab = open_missed_yellow(360, 640, true)
+  tab = open_missed_yellow(size: (360, 640), has_touch: true)
   scroll_until(tab, "#inspected .plot", 200.0)
   before = page_top(tab)
   drags: List<List<(F64, F64)>> = [
@@ -171,7 +132,7 @@ test "a tap or a sideways drag picks the moment where the finger is, and doesn't
 
 test "a finger can still tap the slider, or drag it a long way or a short one" {
   set_time_limit(2m)
-  tab = open_missed_yellow(360, 640, true)
+  tab = open_missed_yellow(size: (360, 640), has_touch: true)
   slider = tab.bounding_box("Time of day")
   (middle, y) = (slider.x + slider.width / 2.0, slider.y + slider.height / 2.0)
   for from in [middle, middle - 60.0, middle + 8.0] {
@@ -192,7 +153,7 @@ test "a double click on a row does just what one click does, whatever is under i
     (360, 640, true, 300.0),
     (360, 1100, true, 850.0),
   )
-  tab = open_missed_yellow(width, height, has_touch)
+  tab = open_missed_yellow(size: (width, height), has_touch: has_touch)
   if row_top > 500.0 { tab.click("Show all") }
   row = ".visit:has([aria-label='Show Yellow at 2:28'])"
   var outcomes = List<(Text, F64, Bool)>()
@@ -209,7 +170,7 @@ test "a double click on a row does just what one click does, whatever is under i
     wait(450ms)
     if second_click is some((dx, dy)) { click_on_screen(tab, x + dx, y + dy, by_touch: has_touch) }
     wait(1s)
-    expect moment(tab) == 172
+    expect moment(tab) == missed_yellow_moment
     outcomes.push((tab.screen(), page_top(tab), tab.is_focused("Show Yellow at 2:28")))
   }
 
@@ -221,9 +182,9 @@ type Mishap = click | enter | space | wheel
 test "however a chart came under the mouse, it follows only 12 pixels' move or a fresh press" {
   set_time_limit(3m)
   mishap = each(Mishap.all)
-  tab = open_missed_yellow(1280, 720, false)
+  tab = open_missed_yellow(size: (1280, 720))
   for is_pressed in [false, true] {
-    tab.type("Time of day", if mishap == :wheel { "172" } else { "0" })
+    tab.type("Time of day", "{if mishap == :wheel { missed_yellow_moment } else { 0 }}")
     scroll_until(tab, "html", -5000.0)
 
     // The wheel is turned over the middle of its target.
@@ -239,7 +200,7 @@ test "however a chart came under the mouse, it follows only 12 pixels' move or a
     wait(1s)
     for (dx, dy) in [(1.0, 0.0), (-8.0, 8.0), (11.0, 0.0)] {
       point_on_screen(tab, x + dx, y + dy)
-      expect moment(tab) == 172
+      expect moment(tab) == missed_yellow_moment
     }
 
     if is_pressed { click_on_screen(tab, x + 11.0, y) } else { point_on_screen(tab, x + 12.0, y) }
@@ -251,7 +212,7 @@ test "however a chart came under the mouse, it follows only 12 pixels' move or a
 
 test "a chart leaves a running replay alone, and the replay goes on from a moment picked later" {
   set_time_limit(2m)
-  tab = open_missed_yellow(1280, 720, false)
+  tab = open_missed_yellow(size: (1280, 720))
   chart = tab.bounding_box(css("#inspected .plot"))
   y = chart.y + chart.height / 2.0
   (at_3_30, at_4_30) = (chart.x + chart.width / 2.0, chart.x + chart.width * 5.0 / 6.0)

@@ -1,5 +1,5 @@
-import test_tabs { css, wait }
-import ../helpers { clock_off, finish_monday_with_one_hold, start_monday }
+import test_tabs { css }
+import ../helpers { clock_off, finish_monday_with_one_hold, hold_to_end_of_day, start_monday }
 import ../play_helpers { HeadCount, count_heads, one_hold_ends }
 
 with test_tabs
@@ -39,8 +39,7 @@ test "an inspector who never holds a bus saves nothing, and can go on to the nex
 test "a day ends by itself in the middle of a hold, and the next try starts with no signal" {
   set_time_limit(2m)
   tab = start_monday()
-  tab.key_down("space")
-  wait(340s)
+  hold_to_end_of_day(tab)
   expect tab.has_text(css("h2"), "You cost the town") and tab.is_focused(css("h2"))
   tab.click("Try Monday again")
   tab.click("Start the day")

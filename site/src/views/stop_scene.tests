@@ -1,5 +1,5 @@
 import test_tabs { css, open_tab, wait }
-import ../helpers { hold_monday_until, play_in_step, start_monday }
+import ../helpers { hold_monday_until, play_in_step, start_monday, time_of_one_hold }
 import ../rules/day { Day }
 
 with test_tabs
@@ -20,7 +20,7 @@ test "those aboard count the seconds of a hold, and lose their tempers" {
 
   // Five seconds at 32 to the second make 160, of which 35 are the usual stay.
   // A third passenger comes at second 118.
-  wait(5020ms)
+  wait(time_of_one_hold)
   expect tab.texts(css(".grumble text"))
     == ["“…125… I could have walked.”", "3 people are counting the seconds"]
   expect tab.count(css(".face.furious")) == 2
