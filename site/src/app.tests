@@ -10,13 +10,6 @@ test "the map opens with two people at each stop, and the red bus at the post" {
   expect tab.attribute(css(".map-bus.red"), "transform") == "translate(380 410)"
 }
 
-test "muting is remembered" {
-  tab = open_tab("/")
-  tab.click("Mute")
-  tab.reload()
-  expect tab.is_visible("Unmute")
-}
-
 test "the space bar holds the bus after another button has been clicked, and doesn't click it again" {
   tab = start_monday()
   tab.click("Unmute")

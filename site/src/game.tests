@@ -16,6 +16,23 @@ test "nothing moves until the day is started, and then a bus leaves by itself" {
   expect not is_red_at_post(tab)
 }
 
+test "the pace sets how fast the clock runs" {
+  (label, time) = each(("Gentle", "2:03 pm"), ("Steady", "2:05 pm"), ("Brisk", "2:10 pm"))
+  tab = open_quietly()
+  tab.click(label)
+  tab.click("Start the day")
+  tab.key_down("space")
+  wait(11s)
+  expect tab.texts(css(".clock")) == [time]
+}
+
+test "the Pause button stops the clock" {
+  tab = start_monday()
+  tab.click("Pause")
+  wait(30s)
+  expect tab.texts(css(".clock")) == ["2:00 pm"]
+}
+
 test "a key holds the bus until it's let go" {
   key = each("space", "enter")
   tab = start_monday()
@@ -71,15 +88,6 @@ test "starting over puts the buses back" {
   tab.press("p")
   tab.click("Start over")
   expect is_red_at_post(tab) and tab.is_visible("Start the day")
-}
-
-test "the gauge gives the gaps, and changes its advice as a hold goes on" {
-  tab = start_monday()
-  expect tab.texts(css(".gaps span")) == ["Blue is 2.6 stops behind", "Yellow is 2.7 stops ahead"]
-  expect tab.is_visible("Red is nicely spaced. Let it go.")
-  tab.key_down("space")
-  wait(5s)
-  expect tab.is_visible("Red is late. Let it go!")
 }
 
 test "letting go of the space bar after pausing doesn't end the pause" {

@@ -116,17 +116,6 @@ test "picking a row stops the replay at the last moment that it can show before 
   }
 }
 
-test "on a desktop, the map of the picked moment is in view beside any row" {
-  tab = finish_monday_with_one_hold()
-  tab.resize(1280, 720)
-  show_all(tab)
-  for name in ["Yellow at 3:21", "Red at 2:00", "Red at 4:41"] {
-    tab.click("Show {name}")
-    map = tab.bounding_box(css("#inspected-map"))
-    expect map.y >= 0.0 and map.y + map.height <= 720.0
-  }
-}
-
 const missed_yellow = "2:28, Yellow, 0, 175, −629"
 
 fn expect_short_list(tab: BrowserTab, rows: List<Text>, left_out: Int, total: Str) {

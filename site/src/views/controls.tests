@@ -1,5 +1,5 @@
 import test_tabs { BrowserTab, css, wait }
-import ../helpers { hold_monday_until, play_in_step, second_shown }
+import ../helpers { hold_monday_until, play_in_step, second_shown, start_monday }
 import ../play_helpers { one_hold_ends }
 import ../rules/day { Day }
 import ../rules/town { Town }
@@ -7,6 +7,15 @@ import ../rules/town { Town }
 with test_tabs
 
 fn gauge_words(tab: BrowserTab) -> List<Text> { tab.texts(css(".advice, .gaps span")) }
+
+test "the gauge gives the gaps, and changes its advice as a hold goes on" {
+  tab = start_monday()
+  expect tab.texts(css(".gaps span")) == ["Blue is 2.6 stops behind", "Yellow is 2.7 stops ahead"]
+  expect tab.is_visible("Red is nicely spaced. Let it go.")
+  tab.key_down("space")
+  wait(5s)
+  expect tab.is_visible("Red is late. Let it go!")
+}
 
 test "with all three buses at the stop, the last is a full lap ahead of the first" {
   tab = hold_monday_until(704)

@@ -1,7 +1,19 @@
-import test_tabs { css }
-import ../helpers { open_quietly, play_no_holds }
+import test_tabs { css, wait }
+import ../helpers { open_quietly, play_no_holds, start_monday }
 import ../rules/day { Day }
 import ../rules/town { Closure, Scenario, Town }
+
+test "the crossing closes for the train that the news promised" with test_tabs {
+  tab = start_monday()
+  expect tab.is_visible("A slow train at 2:12") and tab.count(css(".barrier.closed")) == 0
+  tab.key_down("space")
+  wait(24s)
+  expect tab.is_visible("The crossing is shut!") and tab.count(css(".barrier.closed")) == 1
+
+  // The engine goes 410 pixels from the tunnel between seconds 745 and 960, and this is 840.
+  wait(2270ms)
+  expect tab.attribute(css(".engine"), "y") == "{186 - 410 * 95 / 215}"
+}
 
 test "the barrier waits for a bus that's already on its way over" with test_tabs {
   tab = open_quietly()

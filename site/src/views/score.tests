@@ -1,5 +1,6 @@
 import test_tabs { css, wait }
-import ../helpers { clock_off, open_quietly }
+import ../helpers { clock_off, open_quietly, start_monday }
+import ../play_helpers { count_heads }
 import ../rules/day { Day }
 
 with test_tabs
@@ -22,4 +23,13 @@ test "the briefing, the target and the report all give Mabel's saving on the day
     clock_off(tab)
     expect tab.has_text(css(".headline"), "Mabel saved {saving} on the same {day.label}.")
   }
+}
+
+test "the running score compares the two towns so far" {
+  tab = start_monday()
+  tab.key_down("space")
+  wait(30020ms)
+  (mine, usual) = (count_heads(960, until: 960).minutes(), count_heads(0, until: 960).minutes())
+  expect mine > usual and tab.is_visible("Lost so far")
+  expect tab.texts(css(".score strong")) == ["{mine} min", "{usual} min", "{mine - usual} min"]
 }

@@ -1,37 +1,8 @@
-import test_tabs { css, wait }
+import test_tabs { css }
 import ../helpers { open_quietly, start_monday }
-import ../play_helpers { count_heads }
+import ../screen_helpers { resize }
 
 with test_tabs
-
-test "the pace sets how fast the clock runs" {
-  (pace, time) = each(("Gentle", "2:03 pm"), ("Steady", "2:05 pm"), ("Brisk", "2:10 pm"))
-  tab = open_quietly()
-  tab.click(pace)
-  tab.click("Start the day")
-  tab.key_down("space")
-  wait(11s)
-  expect tab.texts(css(".clock")) == [time]
-}
-
-test "the crossing closes for the train that the news promised" {
-  tab = start_monday()
-  expect tab.is_visible("A slow train at 2:12") and tab.count(css(".barrier.closed")) == 0
-  tab.key_down("space")
-  wait(24s)
-  expect tab.is_visible("The crossing is shut!") and tab.count(css(".barrier.closed")) == 1
-
-  // The engine goes 410 pixels from the tunnel between seconds 745 and 960, and this is 840.
-  wait(2270ms)
-  expect tab.attribute(css(".engine"), "y") == "{186 - 410 * 95 / 215}"
-}
-
-test "the Pause button stops the clock" {
-  tab = start_monday()
-  tab.click("Pause")
-  wait(30s)
-  expect tab.texts(css(".clock")) == ["2:00 pm"]
-}
 
 test "on a small phone, either way up, nothing overflows and the hold button is on the screen" {
   tab = start_monday()
@@ -39,15 +10,6 @@ test "on a small phone, either way up, nothing overflows and the hold button is 
   tab.resize(width, height)
   button = tab.bounding_box(css("#hold"))
   expect not tab.overflows_horizontally(css("html")) and button.y + button.height <= F64(height)
-}
-
-test "the running score compares the two towns so far" {
-  tab = start_monday()
-  tab.key_down("space")
-  wait(30020ms)
-  (mine, usual) = (count_heads(960, until: 960).minutes(), count_heads(0, until: 960).minutes())
-  expect mine > usual and tab.is_visible("Lost so far")
-  expect tab.texts(css(".score strong")) == ["{mine} min", "{usual} min", "{mine - usual} min"]
 }
 
 test "the dials, the needle and the timeline are drawn from the day's figures" {
@@ -61,4 +23,15 @@ test "the dials, the needle and the timeline are drawn from the day's figures" {
   expect tab.texts(css(".gaps span")) == ["Blue is 0.3 stops behind", "Yellow is 7.4 stops ahead"]
   expect tab.attribute(css(".needle"), "style")?.contains("left: {100 * 740 / (740 + 200)}%")
     == true
+}
+
+test "a desktop keeps its title, dials and totals, even in a laptop's short window" {
+  tab = open_quietly()
+  tab.click("Start the day")
+  for size in [(1280, 800), (1280, 560), (1024, 768)] {
+    _ = resize(tab, size)
+    (map, score) = (tab.bounding_box(css(".town-map")), tab.bounding_box(css(".score")))
+    expect tab.is_visible("Three Buses at Once") and tab.bounding_boxes(css(".total svg")).size == 2
+    expect score.y > map.y + map.height and tab.bounding_box(css("#hold")).x > map.x + map.width
+  }
 }
