@@ -4,7 +4,6 @@ import ./helpers {
   hold_until_and_clock_off, offers_best, open_quietly, play_no_holds, play_one_hold, reload,
   see_best, total_shown, try_again_from_row, yellow_retry,
 }
-import ./play_helpers { letting_go_at, mabel_mark }
 
 with test_tabs
 
@@ -164,22 +163,6 @@ test "a tie keeps the earlier play, or the lack of one" {
     see_best(tab)
     expect tab.is_visible("You made no difference") and tab.count(css(".hold-mark")) == 1
   }
-}
-
-test "a day played just as Mabel plays it has every row, and no costliest bus" {
-  set_time_limit(2m)
-  shift = letting_go_at(mabel_mark, :monday)
-  tab = open_quietly(bests: json.encode(Best {
-    day: :monday,
-    minutes_saved: 5092,
-    holds: json.encode_raw(shift.holds),
-  }))
-
-  see_best(tab)
-  rows = all_rows(tab)
-  expect rows.size == 26 and rows[5] == "2:28, Yellow, 175, 175, 0" and total_shown(tab) == "0"
-  expect tab.count(css(".costliest")) == 0 and not tab.has_text(css(".headline"), "costliest")
-  expect tab.count(css(".try-again")) == 26
 }
 
 test "a better play in another tab is the one that's offered, and a worse one isn't kept" {

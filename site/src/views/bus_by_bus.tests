@@ -4,7 +4,7 @@ import ../helpers {
   moment, open_missed_yellow, open_quietly, open_report_of, play_no_holds, play_one_hold,
   rows_shown, second_shown, show_all, start_monday, total_shown,
 }
-import ../play_helpers { letting_go_at, like_mabel }
+import ../play_helpers { letting_go_at, like_mabel, mabel_mark }
 import ../rules/day { Day }
 import ../rules/verdict { saved_by_mabel }
 
@@ -124,8 +124,10 @@ fn expect_short_list(tab: BrowserTab, rows: List<Text>, left_out: Int, total: St
     == ["{left_out} buses are left out, for gaining or losing under 50 minutes.", "Show all"]
 }
 
-test "a day played just as Mabel plays it lists no bus until they're all asked for" {
-  tab = open_report_of(like_mabel([]))
+test "a day played just as Mabel plays it has no costliest bus, and lists none until asked" {
+  set_time_limit(2m)
+  tab = open_report_of(letting_go_at(mabel_mark, :monday))
+  expect tab.is_visible("You saved the town 5,092 minutes")
   expect_short_list(tab, [], 26, "0")
   expect others_shown(tab) == ["26 other buses 0"]
   expect tab.is_visible("No bus made much difference.")
@@ -133,6 +135,8 @@ test "a day played just as Mabel plays it lists no bus until they're all asked f
   expect not tab.is_visible("No bus made much difference.")
   rows = rows_shown(tab)
   expect rows.size == 26 and rows[5] == "2:28, Yellow, 175, 175, 0" and total_shown(tab) == "0"
+  expect tab.count(css(".costliest")) == 0 and not tab.has_text(css(".headline"), "costliest")
+  expect tab.count(css(".try-again")) == 26
   expect tab.texts(css(".length > *")) == ["Every bus is listed.", "Show fewer"]
   tab.click("Show fewer")
   expect_short_list(tab, [], 26, "0")

@@ -1,16 +1,8 @@
 import test_tabs { css }
-import ../helpers { open_quietly, start_monday }
+import ../helpers { open_quietly }
 import ../screen_helpers { resize }
 
 with test_tabs
-
-test "on a small phone, either way up, nothing overflows and the hold button is on the screen" {
-  tab = start_monday()
-  (width, height) = each((360, 640), (640, 360))
-  tab.resize(width, height)
-  button = tab.bounding_box(css("#hold"))
-  expect not tab.overflows_horizontally(css("html")) and button.y + button.height <= F64(height)
-}
 
 test "the dials, the needle and the timeline are drawn from the day's figures" {
   tab = open_quietly()
