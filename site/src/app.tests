@@ -21,6 +21,13 @@ test "the space bar holds the bus after another button has been clicked, and doe
   expect tab.is_visible("Mute") and not is_red_at_post(tab)
 }
 
+test "a capital P pauses the day, and the keys that print the page don't" {
+  (key, pauses) = each(("P", true), ("shift+P", true), ("ctrl+p", false), ("meta+p", false))
+  tab = start_monday()
+  tab.press(key)
+  expect tab.is_visible("Tea break") == pauses
+}
+
 test "every tooltip on every screen can be read with the pointer, and with the keyboard" {
   tab = reach(each(game.Phase.briefing, game.Phase.playing, game.Phase.report))
   (body, boxes) = (tab.bounding_box(css("body")), tab.bounding_boxes(css("[data-tip]")))

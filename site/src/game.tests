@@ -1,9 +1,10 @@
 import test_tabs { BrowserTab, css, open_tab, wait }
 import ./helpers {
   all_rows, blue_retry, finish_monday_with_one_hold, hold_until_and_clock_off, is_red_at_post,
-  open_quietly, play_no_holds, reach, second_shown, start_monday, total_shown, try_again_from_row,
-  wait_for_worker, yellow_retry,
+  open_quietly, open_report_of, play_no_holds, reach, second_shown, stars_earned, start_monday,
+  total_shown, try_again_from_row, wait_for_worker, yellow_retry,
 }
+import ./play_helpers { letting_go_at }
 
 with test_tabs
 
@@ -24,6 +25,15 @@ test "the pace sets how fast the clock runs" {
   tab.key_down("space")
   wait(11s)
   expect tab.texts(css(".clock")) == [time]
+}
+
+test "the pace lasts from day to day, but a reload goes back to Monday at the steady pace" {
+  tab = start_monday()
+  for label in ["Pause", "Brisk", "Clock off early", "On to Tuesday"] { tab.click(label) }
+  shown = css("h2, .segmented [aria-pressed=true]")
+  expect tab.texts(shown) == ["Tuesday: Slow trains", "Brisk"]
+  tab.reload()
+  expect tab.texts(shown) == ["Monday: First day on the job", "Steady"]
 }
 
 test "the Pause button stops the clock" {
@@ -203,7 +213,7 @@ test "a day that's tried again from its costliest bus counts, and can be tried a
 
   hold_until_and_clock_off(tab, yellow_retry.until)
   expect tab.is_visible("You saved the town 2,095 minutes") and tab.count(css(".hold-mark")) == 2
-  expect tab.attribute(css(".headline .stars"), "aria-label") == "1 of 3 stars"
+  expect stars_earned(tab) == "1 of 3 stars"
   expect tab.attribute(css(".day.monday .stars"), "aria-label") == "1 of 3 stars"
   rows = all_rows(tab)
   expect rows.size == 23 and total_shown(tab) == "−2,997"
@@ -214,6 +224,22 @@ test "a day that's tried again from its costliest bus counts, and can be tried a
   try_again_from_row(tab, yellow_retry.row)
   helpers.clock_off(tab)
   expect all_rows(tab) == earlier and tab.count(css(".hold-mark")) == 1
+}
+
+test "a good day that's tried again and given up keeps its earlier holds, and is still the best" {
+  set_time_limit(2m)
+  tab = open_report_of(letting_go_at(53, :wednesday))
+  expect tab.is_visible("You saved the town 4,182 minutes")
+  tab.click(css(".headline .try-again"))
+  expect tab.texts(css(".clock, .total strong")) == ["3:17 pm", "1,474 min", "2,426 min"]
+  expect tab.texts(css(".balance > *"))[..2] == ["Saved so far", "952 min"]
+
+  helpers.clock_off(tab)
+  expect tab.is_visible("You saved the town 2,424 minutes") and stars_earned(tab) == "1 of 3 stars"
+  expect total_shown(tab) == "−1,708"
+  expect tab.is_visible("Your costliest bus was Yellow at 3:57: 802 minutes.")
+  helpers.see_best(tab)
+  expect tab.is_visible("You saved the town 4,182 minutes") and stars_earned(tab) == "3 of 3 stars"
 }
 
 test "the clock waits two seconds for a press, whichever way the button was pressed" {

@@ -219,6 +219,10 @@ pub fn total_shown(tab: BrowserTab) -> Text {
   tab.texts(css(".sum td"))[0]
 }
 
+pub fn stars_earned(tab: BrowserTab) -> Text? {
+  tab.attribute(css(".headline .stars"), "aria-label")
+}
+
 // Plays as a person would, holding each bus for as long as the gauge says to.
 pub fn follow_gauge(tab: BrowserTab, seconds: Int) {
   var is_down = false

@@ -2,7 +2,7 @@ import test_tabs { BrowserTab, css, open_tab }
 import ./helpers {
   all_rows, blue_retry, clock_off, finish_monday_with_one_hold, follow_gauge,
   hold_until_and_clock_off, offers_best, open_quietly, play_no_holds, play_one_hold, reload,
-  see_best, total_shown, try_again_from_row, yellow_retry,
+  see_best, stars_earned, total_shown, try_again_from_row, yellow_retry,
 }
 
 with test_tabs
@@ -21,7 +21,7 @@ test "following the gauge earns stars, which outlast a worse day and a reload" {
   clock_off(tab)
   saved = tab.texts(css("h2"))[0].replace("You saved the town ", "").replace("minutes", "min")
   expect stars_on(tab, :friday) == "1 of 3 stars"
-  expect tab.attribute(css(".headline .stars"), "aria-label") == "1 of 3 stars"
+  expect stars_earned(tab) == "1 of 3 stars"
   expect tab.count(css(".headline .earned")) == 1
 
   tab.click("Try Friday again")

@@ -1,5 +1,5 @@
 // Drives the built site in Chromium, for what a page test can't set up: real workers on a
-// connection that misbehaves, and forced colours.
+// connection that misbehaves, forced colours, and a right button that stays down.
 import { spawn, spawnSync } from "node:child_process"
 import { once } from "node:events"
 import { existsSync, mkdtempSync, readFileSync, rmSync, writeFileSync } from "node:fs"

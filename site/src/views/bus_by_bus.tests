@@ -2,7 +2,7 @@ import test_tabs { BrowserTab, css, wait }
 import ../helpers {
   all_rows, clock_off, finish_monday_with_one_hold, hold_to_end_of_day, missed_yellow_moment,
   moment, open_missed_yellow, open_quietly, open_report_of, play_no_holds, play_one_hold,
-  rows_shown, second_shown, show_all, start_monday, total_shown,
+  rows_shown, second_shown, show_all, stars_earned, start_day, start_monday, total_shown,
 }
 import ../play_helpers { letting_go_at, like_mabel, mabel_mark }
 import ../rules/day { Day }
@@ -50,6 +50,32 @@ test "the short list has a line for the buses that it leaves out, and the full l
   expect others_shown(tab) == [others] and total_shown(tab) == total
   expect tab.count(css(".others button")) == 0
   expect all_rows(tab).size == 21 and tab.count(css(".others")) == 0 and total_shown(tab) == total
+}
+
+test "with no holds, each of the other days has its own waiting, costliest bus and short list" {
+  set_time_limit(2m)
+  (day, waiting, blamed, rows, others, total) = each(
+    (Day.tuesday, "8,630", "Yellow at 4:13: 1,174", 12, "9 other buses −88", "−4,423"),
+    (Day.wednesday, "8,019", "Red at 3:48: 1,119", 9, "13 other buses +11", "−4,132"),
+    (Day.thursday, "9,574", "Blue at 2:40: 1,678", 12, "11 other buses +24", "−4,175"),
+    (Day.friday, "10,677", "Yellow at 2:23: 2,029", 12, "9 other buses +36", "−5,935"),
+  )
+  tab = start_day(day)
+  clock_off(tab)
+  expect rows_shown(tab).size == rows and others_shown(tab) == [others]
+  expect total_shown(tab) == total and tab.is_visible("Your costliest bus was {blamed} minutes.")
+  expect tab.texts(css(".figures tr")).has("All waiting {waiting} min {waiting} min")
+  expect tab.has_text(css(".headline"), "On to") == (day != :friday)
+}
+
+test "a day that beats Mabel still has its costliest bus named and listed" {
+  tab = open_report_of(letting_go_at(53, :thursday))
+  expect tab.is_visible("You saved the town 4,277 minutes") and stars_earned(tab) == "3 of 3 stars"
+  expect tab.has_text(css(".headline"), "She tips her cap to you.")
+  expect tab.is_visible("Your costliest bus was Blue at 3:41: 27 minutes.")
+  expect rows_shown(tab)
+    == ["2:25, Blue, 160, 134, +68", "3:41, Blue, 365, 343, −27", "4:09, Blue, 316, 231, +81"]
+  expect others_shown(tab) == ["19 other buses −20"] and total_shown(tab) == "+102"
 }
 
 test "in either list, the minutes on show add up to the total, which is the saving less Mabel's" {

@@ -1,5 +1,7 @@
 import test_tabs { css }
-import ../helpers { clock_off, finish_monday_with_one_hold, hold_to_end_of_day, start_monday }
+import ../helpers {
+  clock_off, finish_monday_with_one_hold, hold_to_end_of_day, stars_earned, start_monday,
+}
 import ../play_helpers { HeadCount, count_heads, one_hold_ends }
 
 with test_tabs
@@ -31,7 +33,7 @@ test "an inspector who never holds a bus saves nothing, and can go on to the nex
   tab = start_monday()
   clock_off(tab)
   expect tab.texts(css("h2")) == ["You made no difference"]
-  expect tab.attribute(css(".headline .stars"), "aria-label") == "0 of 3 stars"
+  expect stars_earned(tab) == "0 of 3 stars"
   tab.click("On to Tuesday")
   expect tab.is_visible("Tuesday: Slow trains") and tab.texts(css(".clock")) == ["2:00 pm"]
 }
