@@ -1,14 +1,13 @@
 // Goes over a finished day bus by bus, and sets each beside what Mabel would have done.
 import fields
 import ./day { day_seconds }
+import ./mabel { mabel_signals, minutes_waited_under_mabel, saved_by_mabel }
 import ./play { Play }
 import ./shift { Shift }
 import ./snapshot { Waiting }
 import ./spacing { Spacing }
 import ./town { BusIndex, Town, is_at_post }
-import ./verdict { saved_by_mabel }
 
-const mabel_lets_go_at = 51
 pub const minutes_that_matter = 50
 
 // A row of the report's table. `from` is when the bus became first in line at the post.
@@ -120,14 +119,6 @@ fn see_off(edit town: Town, bus: BusIndex, signals: fn(Town) -> Bool) -> Int {
   }
 
   seconds_held
-}
-
-fn mabel_signals(town: Town) -> Bool { Spacing(town).progress() < mabel_lets_go_at }
-
-fn minutes_waited_under_mabel(take start: Town) -> Int {
-  var town = start
-  while town.now < day_seconds { town.tick(mabel_signals(town)) }
-  Waiting(town).minutes()
 }
 
 // The row that lost most, or the earliest of those. There's none unless some row lost something.

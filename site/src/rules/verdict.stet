@@ -1,10 +1,9 @@
 // The figures by which a day's work is judged.
 import ./bus { Bus, Rider }
-import ./day { Day }
+import ./mabel { saved_by_mabel }
 import ./platform { Platform }
 import ./shift { Shift }
 import ./snapshot { Waiting, nearest_minute, to_minutes }
-import ./spacing { Spacing }
 import ./town { Town }
 
 pub type Stars = Int where 0 <= it <= 3
@@ -145,17 +144,6 @@ pub fn Verdict.new(shift: Shift) -> Verdict {
     minutes_saved: shift.minutes_saved(),
     mabel_minutes: saved_by_mabel(shift.day),
   }
-}
-
-// Mabel had this stop before the player, and hers is the score to beat. She holds every bus until
-// the gauge is just past halfway, and never looks at what's coming.
-// Her week is too slow to play each time the page loads, so a test plays it and checks these.
-pub table saved_by_mabel(day: Day) -> Int {
-  :monday    => 5092
-  :tuesday   => 4423
-  :wednesday => 4132
-  :thursday  => 4175
-  :friday    => 5935
 }
 
 // There's a star for each third of what Mabel saved.

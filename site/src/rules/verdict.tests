@@ -1,6 +1,7 @@
+import ./day { Day }
 import ./platform { Passenger }
 import ./town { Scenario }
-import ../play_helpers { letting_go_at, mabel_mark, one_hold_ends }
+import ../play_helpers { letting_go_at, one_hold_ends }
 
 test "an outcome counts people who are home, held aboard and still queueing" {
   passengers: List<Passenger> = [
@@ -30,18 +31,6 @@ test "the time bunched matches a count of the seconds" {
   }
 
   expect Verdict(shift).uninspected.bunched_minutes == (seconds + 30) / 60
-}
-
-test "Mabel really earns her scores" {
-  day = each(Day.all)
-  expect letting_go_at(mabel_mark, day).minutes_saved() == saved_by_mabel(day)
-}
-
-test "on every day, following the gauge earns a star and Mabel can be beaten" {
-  day = each(Day.all)
-  scores = [50, 51, 56, 58, 60].map(mark => letting_go_at(mark, day).minutes_saved())
-  expect scores.all(score => stars(score, saved_by_mabel(day)) >= 1)
-  expect scores.any(score => score > saved_by_mabel(day))
 }
 
 test "holding far too long costs more than it saves" {

@@ -4,7 +4,7 @@ import ./words
 import ../game
 import ../logbook
 import ../rules/day { Day }
-import ../rules/verdict { saved_by_mabel }
+import ../rules/mabel { saved_by_mabel }
 
 pub view Briefing(day: Day) {
   <section class="briefing">

@@ -6,7 +6,7 @@ import ../helpers {
 }
 import ../play_helpers { letting_go_at, like_mabel, mabel_mark }
 import ../rules/day { Day }
-import ../rules/verdict { saved_by_mabel }
+import ../rules/mabel { saved_by_mabel }
 
 with test_tabs
 

@@ -2,10 +2,10 @@
 import ./livery { Livery }
 import ./words
 import ../rules/day { Day }
+import ../rules/mabel { saved_by_mabel }
 import ../rules/route { loop_length }
 import ../rules/shift { Record }
 import ../rules/snapshot { Snapshot }
-import ../rules/verdict { saved_by_mabel }
 
 pub view Score(day: Day, record: Record) {
   saved = record.minutes_saved()

@@ -4,7 +4,8 @@ import ./star_row { StarRow }
 import ../game
 import ../logbook
 import ../rules/day { Day }
-import ../rules/verdict { saved_by_mabel, stars }
+import ../rules/mabel { saved_by_mabel }
+import ../rules/verdict { stars }
 
 pub view WeekTabs() {
   <tabs.Tabs
