@@ -1,4 +1,5 @@
-// Goes over a finished day bus by bus, and sets each beside what Mabel would have done.
+// Goes over a finished day, and sets each visit beside what Mabel would have done. A visit is one
+// bus's turn at the post, from when it becomes first in line until it leaves.
 import fields
 import ./day { day_seconds }
 import ./mabel { mabel_signals, minutes_waited_under_mabel, saved_by_mabel }
@@ -10,7 +11,7 @@ import ./town { BusIndex, Town, is_at_post }
 
 pub const minutes_that_matter = 50
 
-// A row of the report's table. `from` is when the bus became first in line at the post.
+// A visit as the report shows it. `from` is the second at which it began.
 pub data Visit {
   key from: Size,
   bus: BusIndex,
@@ -21,31 +22,31 @@ pub data Visit {
 
 pub Visit is fields.Fields
 
-// `town` is as it was when the bus became first in line.
-data Stay { town: Town, bus: BusIndex, seconds_held: Int }
+// A visit as the player left it, before it's judged. `town` is as it was when the visit began.
+data PlayedVisit { town: Town, bus: BusIndex, seconds_held: Int }
 
-// The table, as far as it has been worked out. Each row plays the rest of the day once more.
+// The day's visits, as far as they've been judged. Judging one plays the rest of the day once more.
 pub type Review {
   pub readonly visits: List<Visit> = [],
-  stays: List<Stay>,
+  played: List<PlayedVisit>,
   uninspected_minutes: Int,
   own_saving: Int,
   mabel_saving: Int,
-  // The day's saving if Mabel takes over after the rows so far.
+  // The day's saving if Mabel takes over after the visits that have been judged.
   saving: Int,
 }
-  claim @visits.size <= @stays.size
+  claim @visits.size <= @played.size
   claim @visits.sum(visit => visit.minutes_against_mabel) == @saving - @mabel_saving
-  claim @visits.size < @stays.size or @saving == @own_saving
+  claim @visits.size < @played.size or @saving == @own_saving
 
 pub fn Review.new(shift: Shift) -> Review {
   require shift.is_over()
   claim result.own_saving == shift.saving() and result.mabel_saving == saved_by_mabel(shift.day)
 
-  stays = stays_of(Play(shift))
-  if stays.is_empty() { panic("every day begins with a bus at the post") }
+  played = played_visits(Play(shift))
+  if played.is_empty() { panic("every day begins with a bus at the post") }
   Review {
-    stays,
+    played,
     uninspected_minutes: Waiting(shift.uninspected).minutes(),
     own_saving: shift.minutes_saved(),
     mabel_saving: saved_by_mabel(shift.day),
@@ -53,27 +54,27 @@ pub fn Review.new(shift: Shift) -> Review {
   }
 }
 
-pub fn Review.is_finished(self) -> Bool { @visits.size == @stays.size }
+pub fn Review.is_finished(self) -> Bool { @visits.size == @played.size }
 
-pub fn Review.add_row(edit self) {
+pub fn Review.judge_next(edit self) {
   require not @is_finished()
   claim @own_saving == old @own_saving and @mabel_saving == old @mabel_saving
 
   // Nothing can be held between one bus and the next. So Mabel taking over just after a bus has
   // left is the same as her taking over for the next, and after the last she changes nothing.
-  saving_after = if @stays.get(@visits.size + 1) is some(next) {
+  saving_after = if @played.get(@visits.size + 1) is some(next) {
     @uninspected_minutes - minutes_waited_under_mabel(next.town)
   } else {
     @own_saving
   }
 
-  stay = @stays[@visits.size]
-  var hers = copy stay.town
+  visit = @played[@visits.size]
+  var hers = copy visit.town
   @visits.push(Visit {
-    from: stay.town.now,
-    bus: stay.bus,
-    seconds_held: stay.seconds_held,
-    mabel_seconds: see_off(edit hers, stay.bus, mabel_signals),
+    from: visit.town.now,
+    bus: visit.bus,
+    seconds_held: visit.seconds_held,
+    mabel_seconds: see_off(edit hers, visit.bus, mabel_signals),
     minutes_against_mabel: saving_after - @saving,
   })
 
@@ -82,17 +83,17 @@ pub fn Review.add_row(edit self) {
 
 // This is too slow for the page's thread.
 pub fn visits_of(shift: Shift) -> List<Visit> {
-  // The rows add up to exactly the player's saving less Mabel's.
+  // The visits add up to exactly the player's saving less Mabel's.
   claim result.sum(visit => visit.minutes_against_mabel)
     == shift.saving() - saved_by_mabel(shift.day)
 
   var review = Review(shift)
-  while not review.is_finished() { review.add_row() }
+  while not review.is_finished() { review.judge_next() }
   review.visits
 }
 
-fn stays_of(play: Play) -> List<Stay> {
-  var town = Town(play.day.scenario()), stays = List<Stay>()
+fn played_visits(play: Play) -> List<PlayedVisit> {
+  var town = Town(play.day.scenario()), played = List<PlayedVisit>()
   while town.now < day_seconds {
     next = Spacing(town)
     if next.distance > 0 {
@@ -103,11 +104,11 @@ fn stays_of(play: Play) -> List<Stay> {
     start = copy town
     seconds_held = see_off(edit town, next.bus, it => play.signals_at(it.now))
     if seconds_held > 0 or not is_at_post(town.buses[next.bus]) {
-      stays.push(Stay { town: start, bus: next.bus, seconds_held })
+      played.push(PlayedVisit { town: start, bus: next.bus, seconds_held })
     }
   }
 
-  stays
+  played
 }
 
 // Runs the town until this bus has left the post or the day is over, and returns the seconds held.
@@ -121,7 +122,7 @@ fn see_off(edit town: Town, bus: BusIndex, signals: fn(Town) -> Bool) -> Int {
   seconds_held
 }
 
-// The row that lost most, or the earliest of those. There's none unless some row lost something.
+// The visit that lost most, or the earliest of those. There's none unless one lost something.
 pub fn costliest(visits: [Visit]) -> Visit? {
   claim (result is none) == every visit in visits { visit.minutes_against_mabel >= 0 }
   claim if result is some(worst) {
@@ -138,7 +139,7 @@ pub fn costliest(visits: [Visit]) -> Visit? {
   if worst.minutes_against_mabel < 0 { worst } else { none }
 }
 
-// The rows that the table opens with.
+// The visits that the table opens with.
 pub fn short_list(visits: [Visit]) -> List<Visit> {
   claim result == visits.filter(visit => {
     minutes = visit.minutes_against_mabel
@@ -152,7 +153,7 @@ pub fn short_list(visits: [Visit]) -> List<Visit> {
   visits.filter(visit => matters(visit, worst))
 }
 
-// The rows that the short list gathers in one line.
+// The visits that the short list gathers in one line.
 pub fn left_out(visits: [Visit]) -> List<Visit> {
   // With the short list, they account for every bus and every minute.
   claim short_list(visits).size + result.size == visits.size

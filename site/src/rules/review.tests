@@ -15,9 +15,9 @@ fn take_over(start: Shift, bus: BusIndex) -> (Int, Int) {
 }
 
 // A slow model, from the rules in README.md. It follows the player's own signal and not the holds,
-// and has Mabel take over twice for each row.
-fn expect_rows_as_defined(day: Day, signals: fn(Shift) -> Bool) {
-  var shift = Shift(day), rows = List<Visit>()
+// and has Mabel take over twice for each visit.
+fn expect_visits_as_defined(day: Day, signals: fn(Shift) -> Bool) {
+  var shift = Shift(day), visits = List<Visit>()
   while not shift.is_over() {
     town = copy shift.inspected
     first = [0, 1, 2].first_where(i => town.buses[i].position % 800 == 0 and town.gap_ahead(i) > 0)
@@ -36,7 +36,7 @@ fn expect_rows_as_defined(day: Day, signals: fn(Shift) -> Bool) {
 
     if not has_left and seconds_held == 0 { break }
     after = if has_left { take_over(shift, bus).0 } else { shift.minutes_saved() }
-    rows.push(Visit {
+    visits.push(Visit {
       from: town.now,
       bus,
       seconds_held,
@@ -45,9 +45,10 @@ fn expect_rows_as_defined(day: Day, signals: fn(Shift) -> Bool) {
     })
   }
 
-  expect visits_of(shift) == rows
-  expect rows.sum(row => row.minutes_against_mabel) == shift.minutes_saved() - saved_by_mabel(day)
-  expect rows.sum(row => row.seconds_held) == shift.holds.sum(hold => hold.until - hold.from)
+  expect visits_of(shift) == visits
+  expect visits.sum(visit => visit.minutes_against_mabel)
+    == shift.minutes_saved() - saved_by_mabel(day)
+  expect visits.sum(visit => visit.seconds_held) == shift.holds.sum(hold => hold.until - hold.from)
 }
 
 type Habit = idle | tapping | long_spells | late_release | last_minutes | clocks_off
@@ -67,7 +68,7 @@ fn Habit.signals(self, shift: Shift) -> Bool {
 test "on every day, each row is as the rules define it, whatever the player's habit" {
   set_time_limit(4m)
   habit = each(Habit.all)
-  expect_rows_as_defined(each(Day.all), shift => habit.signals(shift))
+  expect_visits_as_defined(each(Day.all), shift => habit.signals(shift))
 }
 
 test "a bus that leaves in the last second has a row, and so has one that's held through it" {
@@ -75,7 +76,7 @@ test "a bus that leaves in the last second has a row, and so has one that's held
 
   // Red is held all day, with Blue behind it, and is let go in the last minutes or not at all.
   (lets_go_at, holds_again) = (each(10400, 10764, 10799, 10800), each(false, true))
-  expect_rows_as_defined(
+  expect_visits_as_defined(
     :friday,
     shift => shift.now() < lets_go_at or (holds_again and shift.now() > lets_go_at),
   )
@@ -85,7 +86,9 @@ test "a day played just as Mabel plays it loses nothing on any bus" {
   set_time_limit(2m)
   day = each(Day.all)
   visits = visits_of(letting_go_at(mabel_mark, day))
-  expect visits.all(row => row.seconds_held == row.mabel_seconds and row.minutes_against_mabel == 0)
+  expect visits.all(
+    visit => visit.seconds_held == visit.mabel_seconds and visit.minutes_against_mabel == 0
+  )
   expect costliest(visits) is none
   if day == :friday { expect visits.size == 24 }
   if day == :monday {
@@ -94,7 +97,7 @@ test "a day played just as Mabel plays it loses nothing on any bus" {
   }
 }
 
-fn rows_of(minutes: [Int]) -> List<Visit> {
+fn visits_with(minutes: [Int]) -> List<Visit> {
   List.filled_by(minutes.size, i => Visit {
     from: i,
     bus: 0,
@@ -104,12 +107,14 @@ fn rows_of(minutes: [Int]) -> List<Visit> {
   })
 }
 
-fn costliest_place(minutes: [Int]) -> Size? { costliest(rows_of(minutes))?.from }
+fn costliest_place(minutes: [Int]) -> Size? { costliest(visits_with(minutes))?.from }
 
 expect costliest_place([900, -3, -7, 0, -7]) == 2 and costliest_place([-1]) == 0
 expect costliest_place([]) is none and costliest_place([0, 5]) is none
 
-fn listed_places(minutes: [Int]) -> List<Size> { short_list(rows_of(minutes)).map(row => row.from) }
+fn listed_places(minutes: [Int]) -> List<Size> {
+  short_list(visits_with(minutes)).map(visit => visit.from)
+}
 
 expect listed_places([50, 49, 0, -49, -50, -900, 900]) == [0, 4, 5, 6]
 expect listed_places([]) == [] and listed_places([0, 49]) == []

@@ -1,4 +1,4 @@
-// The table that sets each of the day's buses beside what Mabel would have done with it.
+// The table that sets the day's visits beside what Mabel would have done. A row shows one visit.
 import extra/data_table
 import ./livery { Livery }
 import ./pointing

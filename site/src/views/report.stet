@@ -26,7 +26,7 @@ view ReportOfPlay() {
     var review = Review(game.shift)
     while not review.is_finished() {
       _ = await Window.next_frame()
-      review.add_row()
+      review.judge_next()
     }
 
     @visits = review.visits
