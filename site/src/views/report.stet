@@ -3,11 +3,11 @@ import ./bus_by_bus { TryAgainButton, name_of }
 import ./figures { Figures }
 import ./replay { Replay }
 import ./star_row { StarRow }
-import ../background
 import ../game
+import ../reviewing
 import ../rules/day { Day }
 import ../rules/play { Play }
-import ../rules/review { Review, Visit, costliest, visits_of }
+import ../rules/review { Visit, costliest }
 import ../rules/verdict { Verdict, stars }
 
 // One report can open another, which starts afresh and keeps nothing of this one's.
@@ -17,20 +17,7 @@ view ReportOfPlay() {
   live result = Verdict(game.shift)
   var visits: List<Visit>? = none
 
-  task go_over_day {
-    play = Play(game.shift)
-    @visits = await background.try_run(() => visits_of(play.replay()))
-    if @visits is not none { return }
-
-    // With no worker to be had, the page does a row in each frame.
-    var review = Review(game.shift)
-    while not review.is_finished() {
-      _ = await Window.next_frame()
-      review.judge_next()
-    }
-
-    @visits = review.visits
-  }
+  task go_over_day { @visits = await reviewing.judge_visits() }
 
   <Headline
     day={game.shift.day}
