@@ -3,7 +3,7 @@ import router
 import ./background
 import ./logbook
 import ./rules/day { Day }
-import ./rules/play { Play }
+import ./rules/play { Play, ScoredPlay }
 import ./rules/shift { Shift }
 import ./rules/spacing { Spacing }
 
@@ -37,11 +37,14 @@ pub live spacing = Spacing(@shift.inspected)
 pub live is_bus_near = @spacing.distance <= near_distance
 
 live chosen_day = @shift.day
-live kept_best = (logbook.play_on(@chosen_day), logbook.best_on(@chosen_day))
-var checked_best: (Play?, Int?) = (none, none)
+live kept_best = logbook.best_play_on(@chosen_day)
 
-// The play behind the day's best score, once it has been seen to earn that score.
-pub live best_play = if @kept_best == @checked_best { @kept_best.0 } else { none }
+// The last one that was replayed, and did earn its score.
+var confirmed_best: ScoredPlay? = none
+live is_best_confirmed = @kept_best == @confirmed_best
+
+// The play that "See your best" opens.
+pub live best_play = if @is_best_confirmed { @kept_best?.play } else { none }
 
 pub fn open(day: Day) { join(Shift(day), :briefing) }
 
@@ -118,14 +121,14 @@ task run_clock {
   clock_off()
 }
 
-task check_best {
+task confirm_best {
   restart on @kept_best
 
-  (some(kept), some(score)) = copy @kept_best else return
+  kept = copy @kept_best else return
 
   // If there's no worker to be had, this takes the page no longer than clocking off does.
-  is_sound = await background.try_run(() => kept.earns(score)) else kept.earns(score)
-  if is_sound { @checked_best = (kept, score) }
+  is_earned = await background.try_run(() => kept.is_earned()) else kept.is_earned()
+  if is_earned { @confirmed_best = kept }
 }
 
 // A key that's let go in another window is never reported.

@@ -2,7 +2,7 @@
 import json { Json }
 import storage
 import ./rules/day { Day }
-import ./rules/play { Play }
+import ./rules/play { Play, ScoredPlay }
 import ./rules/shift { Hold }
 
 // The holds are only read when they're wanted, so that damage to them can't lose any score.
@@ -16,10 +16,11 @@ live logbook = storage.slot("logbook", Logbook {})
 // The most minutes saved on this day, if it has ever been finished.
 pub fn best_on(day: Day) -> Int? { @logbook.value.best_on(day)?.minutes_saved }
 
-// The play that's kept with the day's best score. Nothing here checks that it earns that score.
-pub fn play_on(day: Day) -> Play? {
-  kept = try @logbook.value.best_on(day)?.holds
-  Play { day, holds: try json.try_decode<List<Hold>>(kept.text()) }
+// There's none if the day's best has no play, or one that can't be read.
+pub fn best_play_on(day: Day) -> ScoredPlay? {
+  best = try @logbook.value.best_on(day)
+  holds = try json.try_decode<List<Hold>>((try best.holds).text())
+  ScoredPlay { play: Play { day, holds }, minutes_saved: best.minutes_saved }
 }
 
 pub fn record(play: Play, minutes_saved: Int) {

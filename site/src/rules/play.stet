@@ -49,3 +49,8 @@ pub fn Play.earns(self, minutes_saved: Int) -> Bool {
   shift = @replay()
   shift.holds == @holds and shift.minutes_saved() == minutes_saved
 }
+
+// A play and the score that's kept with it, which it may not really earn.
+pub data ScoredPlay { play: Play, minutes_saved: Int }
+
+pub fn ScoredPlay.is_earned(self) -> Bool { @play.earns(@minutes_saved) }
