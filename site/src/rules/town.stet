@@ -1,18 +1,14 @@
-// The whole loop, run one second at a time.
+// The whole loop, run one second at a time. The game's rules are the claims on Town and Town.tick.
+// Their words are defined in second.stet and measures.stet, and for one bus in riding.stet.
 import ./bus { Bus, adds_held_second, keeps_riders, keeps_trips }
 import ./platform { Passenger, Platform }
 import ./route { Stop, crossing_offset, loop_length, post, stop_at, stop_count, stop_spacing }
 
-part second, proofs/town
+part measures, second, stages, theorems, proofs/town
 
 pub const bus_count = 3
 
 pub type BusIndex = Int where 0 <= it < bus_count
-
-// A driver reports to the inspector's stop whether or not an inspector is there. That gives the
-// player time to let one bus go and catch the next.
-const seconds_at_post = 35
-const seconds_at_other_stops = 6
 
 // The level crossing is closed from `from` until just before `until`.
 pub data Closure { from: Size, until: Size }
@@ -35,7 +31,10 @@ pub type Town {
   pub readonly is_holding: Bool = false,
   pub readonly seconds_bunched: Size = 0,
 }
+  // Bookkeeping: there's an entry for each bus, and a platform for each stop, in order.
   claim @buses.size == bus_count and @seconds_in_front.size == bus_count
+  claim @platforms.size == stop_count
+  claim every i, platform in @platforms { Int(platform.stop) == i }
   // No bus ever overtakes another, and that includes the first coming round behind the last.
   claim @buses[0].position
     >= @buses[1].position
@@ -46,8 +45,6 @@ pub type Town {
   claim every i in 1..bus_count {
     @buses[i].position < @buses[i - 1].position or @seconds_in_front[i] == 0
   }
-  claim @platforms.size == stop_count
-  claim every i, platform in @platforms { Int(platform.stop) == i }
   // Everyone who has left a queue is on a bus or has finished their trip.
   claim @platforms.sum(platform => Int(platform.boarded))
     == @buses.sum(bus => Int(bus.riders.size) + bus.trips.size)
@@ -93,24 +90,11 @@ pub fn Town.new(scenario: Scenario) -> Town {
   }
 }
 
-// This includes the time so far of the people who are still in a queue.
-pub spec fn Town.queueing_time(self) -> Int {
-  @buses.sum(bus => bus.queueing_time()) + @platforms.sum(platform => platform.queueing_time(@now))
-}
-
 pub fn Town.seconds_queued(self) -> Int {
   claim result == @queueing_time()
 
   @buses.sum(bus => bus.seconds_queued())
     + @platforms.sum(platform => platform.queue().sum(person => Int(@now) - person.arrives_at))
-}
-
-// This adds up each person's own held seconds, where the code keeps a total for each bus.
-pub spec fn Town.held_time(self) -> Int {
-  @buses.sum(
-    bus => bus.riders.sum(rider => Int(rider.seconds_held))
-      + bus.trips.sum(trip => Int(trip.rider.seconds_held))
-  )
 }
 
 pub fn Town.seconds_held(self) -> Int {
@@ -133,11 +117,6 @@ pub fn Town.held_count(self) -> Int {
 
 pub fn is_at_post(bus: Bus) -> Bool { stop_at(bus.position) == post }
 
-// Where the bus that this one follows is, counted in the same laps.
-pub spec fn Town.position_ahead(self, index: BusIndex) -> Int {
-  if index == 0 { @buses[2].position + loop_length } else { @buses[index - 1].position }
-}
-
 // The distance from a bus to the one that it follows.
 pub fn Town.gap_ahead(self, index: BusIndex) -> Int {
   ahead = if index == 0 {
@@ -159,8 +138,7 @@ pub fn Town.is_bunched(self) -> Bool {
 
 // Runs one second. `is_signalling` says whether the inspector's hand is up during it.
 pub fn Town.tick(edit self, is_signalling: Bool) {
-  claim @now == old @now + 1 and @closures == old @closures
-  claim every i, before in old @platforms { @platforms[i].passengers == before.passengers }
+  // THE RULES OF THE GAME
 
   // A hold lasts for just as long as the signal does.
   claim if @is_holding { is_signalling }
@@ -171,19 +149,17 @@ pub fn Town.tick(edit self, is_signalling: Bool) {
     @is_holding == (is_signalling and (old self).has_bus_due_out_of_post())
   }
 
+  // A bus drives one step just if it's due out, and neither a train nor the signal stops it.
   claim every i in 0..bus_count { moves(old self, self, i, is_signalling) }
+
+  // One person uses a bus's door at a time.
   claim every i in 0..bus_count { @buses[i].door_seconds == (old self).next_door_seconds(i) }
 
-  // No bus passes a closed crossing, or leaves the post in under 35 seconds.
-  claim every i in 0..bus_count {
-    is_early = (old self).is_at(i, post) and old @seconds_in_front[i] < 35
-    if is_early or (old self).faces_train(i) { @buses[i].position == old @buses[i].position }
-  }
-
-  claim every i, before in old @buses { counts_hold(before, @buses[i], @is_holding) }
-
-  // Who is on each bus afterward, with each one's own times, and who has left each queue.
+  // People get off at their own stops, and board from the head of the queue if there's room. A held
+  // second is added to the wait of each rider who is going further.
   claim every i in 0..bus_count { keeps_people(old self, i, @buses[i], @is_holding) }
+
+  // Someone leaves a queue just when a bus picks them up.
   claim every stop: Stop {
     @platforms[Int(stop)].boarded
       == old @platforms[Int(stop)].boarded
@@ -194,12 +170,32 @@ pub fn Town.tick(edit self, is_signalling: Bool) {
   claim @queueing_time()
     == (old self).queueing_time() + (old self).arrived_count() - @boarded_count()
 
+  // A second counts as bunched if it began with all three buses within one stop.
+  claim @seconds_bunched == old @seconds_bunched + Int((old self).is_all_within_one_stop())
+
+  // WHAT MUST NEVER HAPPEN, in case a rule above is worded wrongly
+
+  // No bus passes a closed crossing, or leaves the post in under 35 seconds.
+  claim every i in 0..bus_count {
+    is_early = (old self).is_at(i, post) and old @seconds_in_front[i] < 35
+    if is_early or (old self).faces_train(i) { @buses[i].position == old @buses[i].position }
+  }
+
   // A bus that has room never drives away from someone who has come to its stop.
   claim every i, before in old @buses {
     every platform in @platforms { not strands_someone(before, @buses[i], platform, old @now) }
   }
 
-  claim @seconds_bunched == old @seconds_bunched + Int((old self).is_all_within_one_stop())
+  // BOOKKEEPING, which the proofs in shift.stet and theorems.stet build on
+
+  // The clock moves on, and the day's trains and passengers stay as they were.
+  claim @now == old @now + 1 and @closures == old @closures
+  claim every i, before in old @platforms { @platforms[i].passengers == before.passengers }
+
+  // Each bus's total of held seconds keeps up with its riders' own.
+  claim every i, before in old @buses { counts_hold(before, @buses[i], @is_holding) }
+
+  // THE CODE, whose stages are in stages.stet. Each `prove` is only a step for the prover.
 
   if @is_bunched() { @seconds_bunched += 1 }
   @work_doors()
@@ -215,127 +211,4 @@ pub fn Town.tick(edit self, is_signalling: Bool) {
   } by {
     strands_nobody(old self, i, @buses[i], platform, @is_holding)
   }
-}
-
-fn Town.advance_clock(edit self) {
-  claim @queueing_time()
-    == (old self).queueing_time() + (old self).arrived_count() - @boarded_count()
-  claim identical(@buses, old @buses) and @seconds_in_front == old @seconds_in_front
-  claim @now == old @now + 1 and @closures == old @closures and @is_holding == old @is_holding
-  claim every i, before in old @platforms {
-    @platforms[i].passengers == before.passengers and @platforms[i].boarded == before.boarded
-  }
-
-  @now += 1
-  for edit platform in @platforms { platform.admit(@now) }
-  prove every i, before in old @platforms {
-    @platforms[i].queueing_time(@now)
-      == before.queueing_time(old @now) + before.arrived - before.boarded
-  } by {
-    queue_ages(before, @platforms[i], old @now)
-  }
-
-  prove every n in 0..=stop_count {
-    @platforms[..n].sum(platform => platform.queueing_time(@now))
-      == (old @platforms)[..n].sum(platform => platform.queueing_time(old @now))
-        + (old @platforms)[..n].sum(platform => Int(platform.arrived))
-        - @platforms[..n].sum(platform => Int(platform.boarded))
-  }
-}
-
-// Buses never overtake, and people only board the one in front.
-pub fn Town.is_in_front(self, index: BusIndex) -> Bool { @gap_ahead(index) > 0 }
-
-fn Town.work_doors(edit self) {
-  claim has_same_setting(old self, self) and has_picked_up(old self, self, bus_count)
-  claim every i in 0..bus_count { has_worked_door(old self, self, i) }
-
-  for index in 0..bus_count {
-    invariant has_same_setting(old self, self) and has_picked_up(old self, self, index)
-    invariant every i in 0..index { has_worked_door(old self, self, i) }
-    invariant every i in index..bus_count { is_untouched(old self, self, i) }
-
-    proof finds_queue_untouched(old self, self, index)
-    @work_door(index)
-  }
-}
-
-fn Town.work_door(edit self, index: BusIndex) {
-  claim has_same_setting(old self, self) and has_worked_door(old self, self, index)
-  claim every i in 0..bus_count { i == index or is_untouched(old self, self, i) }
-  claim every stop: Stop {
-    @platforms[Int(stop)].boarded
-      == old @platforms[Int(stop)].boarded + Int((old self).picks_up(index, stop))
-  }
-
-  @buses[index].let_off()
-  if not @is_in_front(index) { return }
-  @seconds_in_front[index] += 1
-  if stop_at(@buses[index].position) is some(stop) {
-    @buses[index].take_on(edit @platforms[Int(stop)], @now)
-  }
-}
-
-fn Town.is_ready(self, index: BusIndex) -> Bool {
-  claim result == @may_go(index)
-
-  bus = @buses[index]
-  @is_in_front(index) and bus.can_leave() and @seconds_in_front[index] > least_stay(bus.position)
-}
-
-fn least_stay(position: Size) -> Int {
-  stop = stop_at(position) else return 0
-  if stop == post { seconds_at_post } else { seconds_at_other_stops }
-}
-
-fn Town.has_bus_ready_at_post(self) -> Bool {
-  claim result == any i in 0..bus_count { @is_at(i, post) and @may_go(i) }
-
-  for index in 0..bus_count {
-    if is_at_post(@buses[index]) and @is_ready(index) { return true }
-  }
-
-  false
-}
-
-fn Town.move_buses(edit self) {
-  claim @queueing_time() == (old self).queueing_time()
-  claim identical(@platforms, old @platforms) and @closures == old @closures
-  claim @now == old @now and @is_holding == old @is_holding
-  claim every i in 0..bus_count { has_moved_on(old self, self, i) }
-
-  for index in 0..bus_count {
-    invariant every i in 0..index { has_moved_on(old self, self, i) }
-    invariant every i in index..bus_count { is_untouched(old self, self, i) }
-
-    @hold_or_drive(index)
-  }
-}
-
-fn Town.hold_or_drive(edit self, index: BusIndex) {
-  claim @queueing_time() == (old self).queueing_time()
-  claim has_moved_on(old self, self, index)
-  claim every i in 0..bus_count { i == index or is_untouched(old self, self, i) }
-
-  if @is_holding and is_at_post(@buses[index]) {
-    @buses[index].count_held_second()
-  } else if @is_ready(index) and not @is_barred(@buses[index].position) {
-    @buses[index].drive()
-    @seconds_in_front[index] = 0
-  }
-}
-
-// A held bus stays where it is, and the second counts for everyone who is staying on it. No other
-// second ever counts as held.
-spec fn counts_hold(before: Bus, after: Bus, is_holding: Bool) -> Bool {
-  if is_holding and before.position % loop_length == post.offset {
-    after.position == before.position
-      and after.seconds_held == before.seconds_held + after.staying_count()
-  } else {
-    after.seconds_held == before.seconds_held
-  }
-}
-
-fn Town.is_barred(self, position: Size) -> Bool {
-  position % loop_length == crossing_offset and @closures.any(closure => closure.covers(@now))
 }
