@@ -1,4 +1,5 @@
-/* On a phone, the parts of several views share one screen, so their layout is all here.
+/* How a phone lays out the street, before play and during it. That takes in the parts of several
+   views. What one view does by itself in a narrow window, as the report's do, is in its own sheet.
    A phone is any window that's too narrow for the desktop's layout, or too short for it and not as
    wide as a laptop. */
 @media (width < 52rem), (width < 75rem) and (height < 38rem) {
@@ -62,6 +63,12 @@
     .briefing p { font-size: 0.9rem; line-height: 1.35 }
     .briefing footer { display: contents }
     #start { position: sticky; bottom: 0.5rem }
+
+    @media (orientation: portrait) {
+      .street { display: flex; flex-direction: column; align-items: stretch; gap: 0.6rem; width: min(100%, 34rem); margin-inline: auto }
+      .desk { display: contents }
+      .map { order: 1 }
+    }
 
     @media (orientation: landscape) {
       gap: 0.25rem;

@@ -21,9 +21,3 @@
 }
 
 @keyframes rain { to { background-position: 0 120px } }
-
-@media (width < 52rem) and (orientation: portrait) {
-  .before-work { display: flex; flex-direction: column; align-items: stretch; gap: 0.6rem; width: min(100%, 34rem); margin-inline: auto }
-  .before-work .desk { display: contents }
-  .before-work .map { order: 1 }
-}
