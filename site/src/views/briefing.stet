@@ -1,5 +1,5 @@
 // What the player is told before a day begins.
-import ./pause { PaceChoice }
+import ./pace_choice { PaceChoice }
 import ./words
 import ../game
 import ../logbook

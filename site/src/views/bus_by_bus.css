@@ -26,9 +26,6 @@ p { margin: 0.5rem 0; line-height: 1.6 }
 /* On a phone, the replay's slider stays at the top of the screen. */
 button { scroll-margin-top: 4.5rem }
 
-/* This lies above the link that covers its row. */
-.try-again { position: relative; z-index: 1 }
-
 /* Six columns have to fit, so the headings wrap, and then the buttons. */
 .visits :global(thead *) { white-space: normal }
 
@@ -38,6 +35,6 @@ button { scroll-margin-top: 4.5rem }
   .visits :global(thead *) { font-size: 0.6875rem }
   .visits :global(:is(th, td):first-child) { padding-inline-start: 0.4rem }
   .visits :global(:is(th, td):last-child) { width: 4.75rem; padding-inline: 0.3rem }
-  .visits .try-again { min-width: 0; height: auto; padding: 0.2rem; font-size: 0.75rem; line-height: 1.2; white-space: normal }
+  .visits :global(.try-again) { min-width: 0; height: auto; padding: 0.2rem; font-size: 0.75rem; line-height: 1.2; white-space: normal }
   .sum th { white-space: normal }
 }

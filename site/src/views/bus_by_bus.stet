@@ -2,8 +2,8 @@
 import extra/data_table
 import ./livery { Livery }
 import ./pointing
+import ./try_again { TryAgainButton }
 import ./words
-import ../game
 import ../rules/review { Visit, costliest, left_out, minutes_that_matter, short_list }
 import ../rules/shift { record_at }
 
@@ -117,7 +117,7 @@ view Cell(visit: Visit, field: Text, is_picked: Bool, on.pick) {
     // A row-link takes a click from anywhere in its row.
     "from" => <pointing.RowButton
       class="link row-link"
-      aria-label="Show {name_of(visit)}"
+      aria-label="Show {words.visit_name(visit)}"
       aria-current={is_picked}
       on.pick={on.pick()}
     >
@@ -129,16 +129,6 @@ view Cell(visit: Visit, field: Text, is_picked: Bool, on.pick) {
     "minutes_against_mabel" => <Minutes count={visit.minutes_against_mabel}/>
     else => <TryAgainButton visit={visit}/>
   }
-}
-
-pub view TryAgainButton(visit: Visit) {
-  <button class="small try-again" on.click={game.try_again_from(visit.from)}>
-    "Try again from here"
-  </button>
-}
-
-pub fn name_of(visit: Visit) -> Text {
-  "{Livery.all[visit.bus].label} at {words.clock(visit.from)}"
 }
 
 view Minutes(count: Int) {

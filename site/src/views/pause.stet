@@ -1,6 +1,7 @@
 import widgets/dialog
+import ./pace_choice { PaceChoice }
 import ./words
-import ../game { Pace }
+import ../game
 
 pub view PauseDialog() {
   <dialog.Dialog aria-label="Paused" on.close={game.play()}>
@@ -23,17 +24,4 @@ pub view PauseDialog() {
       </div>
     </div>
   </dialog.Dialog>
-}
-
-pub view PaceChoice() {
-  <div class="row">
-    <span class="muted">"Pace"</span>
-    <div class="segmented" role="group" aria-label="Pace">
-      for pace in Pace.all {
-        <button aria-pressed={pace == game.pace} on.click={game.set_pace(pace)}>
-          {pace.label}
-        </button>
-      }
-    </div>
-  </div>
 }

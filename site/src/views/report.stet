@@ -1,8 +1,9 @@
 // The screen at the end of a day.
-import ./bus_by_bus { TryAgainButton, name_of }
 import ./figures { Figures }
 import ./replay { Replay }
 import ./star_row { StarRow }
+import ./try_again { TryAgainButton }
+import ./words
 import ../game
 import ../reviewing
 import ../rules/day { Day }
@@ -63,7 +64,7 @@ fn summary(saved: Int) -> Text {
 }
 
 fn blame(visit: Visit) -> Text {
-  "Your costliest bus was {name_of(visit)}: {amount(visit.minutes_against_mabel)}."
+  "Your costliest bus was {words.visit_name(visit)}: {amount(visit.minutes_against_mabel)}."
 }
 
 fn amount(minutes: Int) -> Text {

@@ -1,11 +1,16 @@
-// How times and distances are written.
+// How times, distances and visits are written.
+import ./livery { Livery }
 import ../rules/day { first_hour }
+import ../rules/review { Visit }
 import ../rules/route { stop_count, stop_spacing }
 
 // The time on the town's clock, such as "3:05".
 pub fn clock(seconds: Int) -> Text {
   "{first_hour + seconds / 3600}:{(seconds / 60 % 60).zero_pad(2)}"
 }
+
+// Such as "Yellow at 2:28".
+pub fn visit_name(visit: Visit) -> Text { "{Livery.all[visit.bus].label} at {clock(visit.from)}" }
 
 // This goes before "ahead" or "behind".
 pub fn gap(distance: Int) -> Text {
