@@ -2,6 +2,7 @@
 import extra/data_table
 import ./livery { Livery }
 import ./pointing
+import ./tone { tone_of }
 import ./try_again { TryAgainButton }
 import ./words
 import ../rules/review { Visit, costliest, left_out, minutes_that_matter, short_list }
@@ -132,5 +133,5 @@ view Cell(visit: Visit, field: Text, is_picked: Bool, on.pick) {
 }
 
 view Minutes(count: Int) {
-  <span class.gain={count > 0} class.loss={count < 0}>{words.signed(count)}</span>
+  <span class={tone_of(count)}>{words.signed(count)}</span>
 }

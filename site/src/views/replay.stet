@@ -5,6 +5,7 @@ import ./playhead { Playhead }
 import ./pointing
 import ./scrolling
 import ./scrubber { Scrubber }
+import ./tone { tone_of }
 import ./town_map { TownMap }
 import ./words
 import ../rules/review { Visit }
@@ -66,6 +67,6 @@ view Readout(record: Record) {
     <span>
       "By {words.clock(record.inspected.time)} you had {if saved < 0 { "lost" } else { "saved" }}"
     </span>
-    <strong class.gain={saved > 0} class.loss={saved < 0}>{words.minutes(saved.abs())}</strong>
+    <strong class={tone_of(saved)}>{words.minutes(saved.abs())}</strong>
   </p>
 }

@@ -2,6 +2,7 @@
 import ./figures { Figures }
 import ./replay { Replay }
 import ./star_row { StarRow }
+import ./tone { tone_of }
 import ./try_again { TryAgainButton }
 import ./words
 import ../game
@@ -35,9 +36,7 @@ view Headline(day: Day, saved: Int, mabel: Int, visits: List<Visit>?) {
     <div>
       // The focus goes here and not to a button, so that a last press of the space bar does no
       // harm.
-      <h2 tabindex="-1" autofocus class.gain={saved > 0} class.loss={saved < 0}>
-        {summary(saved)}
-      </h2>
+      <h2 tabindex="-1" autofocus class={tone_of(saved)}>{summary(saved)}</h2>
       <p><StarRow count={stars(saved, mabel)}/><span>{comparison(day, saved, mabel)}</span></p>
     </div>
     <div class="row">

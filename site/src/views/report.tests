@@ -1,6 +1,7 @@
 import test_tabs { css }
 import ../helpers {
-  clock_off, finish_monday_with_one_hold, hold_to_end_of_day, stars_earned, start_monday,
+  clock_off, finish_monday_with_one_hold, hold_to_end_of_day, open_missed_yellow, stars_earned,
+  start_monday,
 }
 import ../play_helpers { HeadCount, count_heads, one_hold_ends }
 
@@ -46,4 +47,12 @@ test "a day ends by itself in the middle of a hold, and the next try starts with
   tab.click("Try Monday again")
   tab.click("Start the day")
   expect tab.attribute(css("#hold"), "aria-pressed") == "false"
+}
+
+test "the headline, the readout, the table and the running score color gains and losses alike" {
+  tab = open_missed_yellow()
+  expect tab.texts(css(".gain:not(stop)")) == ["You saved the town 4,463 minutes", "4,463 min"]
+  expect tab.texts(css(".loss:not(stop)")) == ["−629", "−629"]
+  tab.click(css(".headline .try-again"))
+  expect tab.count(css(".balance .gain")) == 1 and tab.count(css(".loss")) == 0
 }

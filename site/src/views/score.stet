@@ -1,5 +1,6 @@
 // The running score, beside a dial for each of the two towns.
 import ./livery { Livery }
+import ./tone { tone_of }
 import ./words
 import ../rules/day { Day }
 import ../rules/mabel { saved_by_mabel }
@@ -17,7 +18,7 @@ pub view Score(day: Day, record: Record) {
       <small>
         if saved < 0 { "Lost so far" } else { "Saved so far" }
       </small>
-      <strong class.gain={saved > 0} class.loss={saved < 0}>{words.minutes(saved.abs())}</strong>
+      <strong class={tone_of(saved)}>{words.minutes(saved.abs())}</strong>
       <small>"Target {words.minutes(saved_by_mabel(day))}"</small>
     </p>
   </div>
