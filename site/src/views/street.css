@@ -16,8 +16,16 @@
   pointer-events: none;
 }
 
+/* The whole sheet of rain slides along its own slant, which needs no repainting. Both patterns
+   repeat after --fall, so it starts that much higher, and is still turned about the picture's middle. */
 @media (prefers-reduced-motion: no-preference) {
-  .rainy .picture::after { animation: rain 0.5s linear infinite }
+  .rainy .picture::after {
+    --fall: 120px;
+
+    top: calc(-30% - var(--fall));
+    transform-origin: 50% calc(50% + var(--fall) / 2);
+    animation: rain 0.5s linear infinite;
+  }
 }
 
-@keyframes rain { to { background-position: 0 120px } }
+@keyframes rain { to { transform: translateY(var(--fall)) } }
