@@ -1,5 +1,9 @@
 import test_tabs { css, open_tab, role, wait }
-import ./helpers { is_red_at_post, reach, start_monday }
+import ./helpers {
+  is_red_at_post, open_quietly, play_no_holds, reach, rows_shown, second_shown, start_monday,
+}
+import ./rules/play { Play }
+import ./rules/spacing { Spacing }
 
 with test_tabs
 
@@ -58,4 +62,36 @@ test "random clicks and keys never break the page" {
   tab = start_monday()
   tab.run_random_steps(60)
   expect tab.texts(css("h1")) == ["Three Buses at Once"]
+}
+
+test "README.md's example runs as it's shown" {
+  set_time_limit(2m)
+  tab = open_quietly()
+  play_no_holds(tab)
+  expect rows_shown(tab, ".costliest") == ["2:44, Yellow, 0, 597, −1,567"]
+  expect tab.is_visible("You made no difference") and tab.has_text(css(".headline"), "saved 5,092")
+  expect tab.texts(css(".figures tr")).has("All waiting 8,256 min 8,256 min")
+  expect tab.is_visible("Your costliest bus was Yellow at 2:44: 1,567 minutes.")
+
+  tab.click(css(".headline .try-again"))
+  expect tab.texts(css(".clock, .advice, .total strong"))
+    == ["2:44 pm", "Yellow is too close. Hold it.", "675 min", "675 min"]
+  from = second_shown(tab)
+  tab.key_down("space")
+  wait(16s)
+  expect tab.count(css(".zones.hold")) == 1
+  wait(500ms)
+  expect tab.count(css(".zones.send")) == 1
+
+  // The player may let go in any second for which the gauge is green.
+  var shift = Play { day: :monday, holds: [] }.replay(until: Size(from)), savings = List<Int>()
+  while Spacing(shift.inspected).advice() != :overdue {
+    if Spacing(shift.inspected).advice() == :send {
+      savings.push(Play(shift).replay().minutes_saved())
+    }
+
+    shift.tick(true)
+  }
+
+  expect savings.size > 200 and savings.all(minutes => 1300 <= minutes <= 3800)
 }
